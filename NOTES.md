@@ -1,0 +1,24 @@
+# Notes
+
+## Open questions about the spec
+1. **Does a pack pay for excess use that came before it?** Here it doesn't. A grant is eligible for
+   a use if it was given before that use, hasn't expired, and covers its feature. So a bill can
+   charge for excess use on the 5th while a pack that was bought on the 10th is still full.
+2. **When does an allowance that rolls over expire?** Here, at the end of its own month. So it pays
+   before a pack that ends in the middle of the next month, though its rollover would have outlasted
+   that pack.
+3. **Should "soonest first" give way to spare a customer a charge?** Here it never does. A grant for
+   any feature that expires soon pays before a search-only grant that expires later, even if other
+   features then run into excess. So the new meter's bill is sometimes the higher one.
+4. **What did the old meter do?** The spec doesn't say. Here it goes by kind and ignores expiry:
+   allowances, then rollover, then trials, then packs, and the oldest first within a kind. In all
+   else the two meters are meant to agree.
+
+## Rules that must always hold
+1. No unit is lost or invented: units granted always equal units used, expired and remaining.
+2. Among my eligible grants, the one that expires soonest pays first. (The new meter only.)
+3. I'm never charged for excess use while an eligible grant still has units left.
+4. Each unit that I use is paid for once, by one eligible grant or on one bill.
+5. After a correction, I hold and owe what I would have if the right number had been recorded.
+6. The difference that's reported is the first one, and the further usage that's reported really
+   does give two different bills.
