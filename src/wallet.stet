@@ -1,0 +1,99 @@
+// The new logic: one customer's credit, and the choice of which grant pays.
+import time { Date }
+import ./grants { Grant, Total, Units }
+
+pub type Wallet {
+  pub readonly today: Date,
+  pub readonly grants: List<Grant> = [],  // In the order in which they pay.
+  pub readonly granted: Total = 0,
+  pub readonly used: Total = 0,  // Usage that grants paid for.
+  pub readonly expired: Total = 0,
+  pub readonly excess: Total = 0,  // Usage that no grant paid for.
+}
+  // No unit is lost or invented.
+  claim @granted == @used + @expired + @grants.sum(grant => grant.left)
+  // An expired grant is never held, so it can't pay.
+  claim every grant in @grants { @today <= grant.last_day }
+  claim is_soonest_first(@grants)
+
+spec fn is_soonest_first(grants: [Grant]) -> Bool {
+  every later in 0..grants.size {
+    every sooner in 0..later { grants[sooner].last_day <= grants[later].last_day }
+  }
+}
+
+pub fn Wallet.new(today: Date) -> Wallet { Wallet { today } }
+
+// Of two grants that expire together, the one with fewer features pays first, since the other may
+// still be needed elsewhere. The sort is stable, so after their kinds, the older one pays first.
+fn sort_for_paying(edit grants: List<Grant>) {
+  grants.sort_by(grant => {
+    (grant.last_day, grant.features.is_empty(), grant.features.size, Int(grant.kind))
+  })
+}
+
+pub fn Wallet.give(edit self, take grant: Grant) {
+  require @today <= grant.last_day
+  claim @granted == old @granted + (old grant).left
+  claim @used == old @used and @expired == old @expired and @excess == old @excess
+
+  @granted += grant.left
+  @grants.push(grant)
+  sort_for_paying(edit @grants)
+}
+
+// Moves on to a later day. Grants that have run out are forgotten too.
+pub fn Wallet.advance(edit self, day: Date) {
+  require @today <= day
+
+  // No unit expires early.
+  claim @grants == (old @grants).filter(grant => day <= grant.last_day and grant.left > 0)
+  claim @granted == old @granted and @used == old @used and @excess == old @excess
+
+  @expired += @grants.sum(grant => if grant.last_day < day { Total(grant.left) } else { 0 })
+  @grants.retain(grant => day <= grant.last_day and grant.left > 0)
+  @today = day
+}
+
+// Pays for today's use of a feature. What the grants can't pay for is excess.
+pub fn Wallet.pay(edit self, feature: Str, units: Units) {
+  // Each unit is paid for once, by a grant or as excess.
+  claim @used + @excess == old @used + old @excess + units
+  claim @used >= old @used and @excess >= old @excess
+  claim @granted == old @granted and @expired == old @expired and @today == old @today
+
+  // Paying only takes units away, and only from eligible grants.
+  claim @grants.size == (old @grants).size
+  claim every at, before in old @grants {
+    @grants[at] == Grant { ..before, left: @grants[at].left }
+      and @grants[at].left <= before.left
+      and (before.covers(feature) or @grants[at].left == before.left)
+  }
+
+  // A grant pays only once every eligible grant that expires sooner is empty.
+  claim every at, before in old @grants {
+    if @grants[at].left < before.left {
+      every other in @grants {
+        if other.covers(feature) and other.last_day < before.last_day { other.left == 0 }
+      }
+    }
+  }
+
+  // There's no excess use while an eligible grant has units left.
+  claim if @excess > old @excess {
+    every grant in @grants {
+      if grant.covers(feature) { grant.left == 0 }
+    }
+  }
+
+  var unpaid = units
+  for edit grant in @grants {
+    if not grant.covers(feature) { continue }
+    drawn = min(grant.left, unpaid)
+    grant.left -= drawn
+    unpaid -= drawn
+  }
+
+  @used += units - unpaid
+  @excess += unpaid
+}

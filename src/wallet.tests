@@ -1,0 +1,59 @@
+import ./helpers { date }
+
+fn pack(name: Str, units: Units, last_day: Str, features: [Text] = []) -> Grant {
+  Grant { name, kind: :pack, features, last_day: date(last_day), left: units }
+}
+
+fn wallet_with(grants: [Grant]) -> Wallet {
+  var wallet = Wallet(date("2027-01-01"))
+  for grant in grants { wallet.give(grant) }
+  wallet
+}
+
+fn Wallet.summary(self) -> Text { @grants.map(grant => "{grant.name}={grant.left}").join(" ") }
+
+test "the grant that expires soonest pays first, and then the next" {
+  var wallet = wallet_with([pack("june", 10, "2027-06-30"), pack("march", 10, "2027-03-31")])
+  wallet.pay("api", 13)
+  expect wallet.summary() == "march=0 june=7"
+  expect wallet.used == 13 and wallet.excess == 0
+}
+
+test "a limited grant pays only for its features" {
+  var wallet = wallet_with([
+    pack("limited", 10, "2027-01-10", ["export", "search"]),
+    pack("general", 5, "2027-06-30"),
+  ])
+  wallet.pay("api", 8)
+  expect wallet.summary() == "limited=10 general=0" and wallet.excess == 3
+  wallet.pay("search", 8)
+  expect wallet.summary() == "limited=2 general=0" and wallet.excess == 3
+}
+
+test "a grant pays on its last day, and then what's left expires" {
+  var wallet = wallet_with([pack("short", 10, "2027-01-10")])
+  wallet.advance(date("2027-01-10"))
+  wallet.pay("api", 4)
+  wallet.advance(date("2027-01-11"))
+  wallet.pay("api", 1)
+  expect (wallet.granted, wallet.used, wallet.expired, wallet.excess) == (10, 4, 6, 1)
+}
+
+test "in a tie the narrower grant pays first, then a trial, then the older one" {
+  var wallet = wallet_with([
+    pack("older", 1, "2027-01-10"),
+    pack("newer", 1, "2027-01-10"),
+    Grant { ..pack("trial", 1, "2027-01-10"), kind: :trial },
+    pack("two", 1, "2027-01-10", ["api", "search"]),
+    pack("one", 1, "2027-01-10", ["api"]),
+  ])
+  wallet.pay("api", 4)
+  expect wallet.summary() == "one=0 two=0 trial=0 older=0 newer=1"
+}
+
+test "totals may be larger than an Int" {
+  most = Int.max_value()
+  var wallet = wallet_with([pack("a", most, "2027-01-10"), pack("b", most, "9999-12-31")])
+  for _ in 0..4 { wallet.pay("api", most) }
+  expect wallet.used == i128(most) * 2 and wallet.excess == i128(most) * 2
+}
