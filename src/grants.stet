@@ -14,6 +14,22 @@ pub data Grant {
   features: List<Text>,  // The features that it's limited to, or empty if it pays for any.
   last_day: Date,        // It can still pay on this day.
   left: Units,
+  // How many unused units roll over at its end. Only an allowance has any.
+  rollover_cap: Units = 0,
+}
+
+// The terms of a grant that's given afresh each month.
+pub data Allowance { name: Text, units: Units, features: List<Text>, rollover_cap: Units }
+
+pub fn Allowance.grant_on(self, day: Date) -> Grant {
+  Grant {
+    name: @name,
+    kind: :allowance,
+    features: @features,
+    last_day: day.year_month().last_day(),
+    left: @units,
+    rollover_cap: @rollover_cap,
+  }
 }
 
 pub fn Grant.covers(self, feature: Str) -> Bool {

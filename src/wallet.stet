@@ -1,10 +1,11 @@
 // The new logic: one customer's credit, and the choice of which grant pays.
 import time { Date }
-import ./grants { Grant, Total, Units }
+import ./grants { Allowance, Grant, Total, Units }
 
 pub type Wallet {
   pub readonly today: Date,
   pub readonly grants: List<Grant> = [],  // In the order in which they pay.
+  allowances: List<Allowance> = [],
   pub readonly granted: Total = 0,
   pub readonly used: Total = 0,  // Usage that grants paid for.
   pub readonly expired: Total = 0,
@@ -24,11 +25,13 @@ spec fn is_soonest_first(grants: [Grant]) -> Bool {
 
 pub fn Wallet.new(today: Date) -> Wallet { Wallet { today } }
 
-// Of two grants that expire together, the one with fewer features pays first, since the other may
-// still be needed elsewhere. The sort is stable, so after their kinds, the older one pays first.
+// Of two grants that expire together, one whose units can roll over pays last, since they aren't
+// about to be lost. Next, the one with fewer features pays first, since the other may still be
+// needed elsewhere. The sort is stable, so after their kinds, the older one pays first.
 fn sort_for_paying(edit grants: List<Grant>) {
   grants.sort_by(grant => {
-    (grant.last_day, grant.features.is_empty(), grant.features.size, Int(grant.kind))
+    rolls_over = grant.rollover_cap > 0
+    (grant.last_day, rolls_over, grant.features.is_empty(), grant.features.size, Int(grant.kind))
   })
 }
 
@@ -40,6 +43,15 @@ pub fn Wallet.give(edit self, take grant: Grant) {
   @granted += grant.left
   @grants.push(grant)
   sort_for_paying(edit @grants)
+}
+
+// Gives this month's units in full, however little of the month is left.
+pub fn Wallet.subscribe(edit self, take allowance: Allowance) {
+  claim @granted == old @granted + (old allowance).units
+  claim @used == old @used and @expired == old @expired and @excess == old @excess
+
+  @give(allowance.grant_on(@today))
+  @allowances.push(allowance)
 }
 
 // Moves on to a later day. Grants that have run out are forgotten too.
@@ -96,4 +108,31 @@ pub fn Wallet.pay(edit self, feature: Str, units: Units) {
 
   @used += units - unpaid
   @excess += unpaid
+}
+
+// Ends today's month, and starts the next with its rollover and fresh allowances.
+pub fn Wallet.end_month(edit self) {
+  claim @used == old @used and @excess == old @excess
+
+  next = @today.year_month().plus_months(1) else panic("the calendar's last month never ends")
+  @roll_over(next.last_day())
+  @advance(next.first_day())
+  for allowance in copy @allowances { @give(allowance.grant_on(@today)) }
+}
+
+// What an allowance has left, up to its cap, becomes rollover. Those units were granted already,
+// so they aren't counted again, and they don't roll over a second time.
+fn Wallet.roll_over(edit self, last_day: Date) {
+  require @today <= last_day
+  claim @granted == old @granted and @used == old @used and @excess == old @excess
+  claim @today == old @today
+
+  for edit grant in @grants {
+    if grant.rollover_cap == 0 { continue }
+    kept = min(grant.left, grant.rollover_cap)
+    @expired += grant.left - kept
+    grant = Grant { ..grant, kind: :rollover, last_day, left: kept, rollover_cap: 0 }
+  }
+
+  sort_for_paying(edit @grants)
 }

@@ -57,3 +57,44 @@ test "totals may be larger than an Int" {
   for _ in 0..4 { wallet.pay("api", most) }
   expect wallet.used == i128(most) * 2 and wallet.excess == i128(most) * 2
 }
+
+fn subscribed(rollover_cap: Units) -> Wallet {
+  var wallet = Wallet(date("2027-01-20"))
+  wallet.subscribe(Allowance { name: "base", units: 100, features: [], rollover_cap })
+  wallet
+}
+
+fn Wallet.kinds(self) -> Text {
+  @grants.map(grant => "{grant.kind.name}={grant.left} until {grant.last_day}").join(", ")
+}
+
+test "an allowance expires at the month's end, and is given afresh" {
+  var wallet = subscribed(rollover_cap: 0)
+  wallet.pay("api", 30)
+  wallet.end_month()
+  expect wallet.kinds() == "allowance=100 until 2027-02-28"
+  expect (wallet.granted, wallet.used, wallet.expired) == (200, 30, 70)
+}
+
+test "unused units roll over up to the cap, and pay before the new allowance" {
+  var wallet = subscribed(rollover_cap: 50)
+  wallet.pay("api", 30)
+  wallet.end_month()
+  wallet.pay("api", 10)
+  expect wallet.kinds() == "rollover=40 until 2027-02-28, allowance=100 until 2027-02-28"
+  expect (wallet.granted, wallet.used, wallet.expired) == (200, 40, 20)
+}
+
+test "rollover doesn't roll over again" {
+  var wallet = subscribed(rollover_cap: 500)
+  for _ in 0..2 { wallet.end_month() }
+  expect wallet.kinds() == "rollover=100 until 2027-03-31, allowance=100 until 2027-03-31"
+  expect (wallet.granted, wallet.expired) == (300, 100)
+}
+
+test "a pack that ends with the month pays before an allowance that can roll over" {
+  var wallet = subscribed(rollover_cap: 100)
+  wallet.give(pack("pack", 10, "2027-01-31"))
+  wallet.pay("api", 10)
+  expect wallet.summary() == "pack=0 base=100"
+}
