@@ -1,3 +1,81 @@
 import time { Date }
+import ./events { Correction, Event, Usage }
+import ./grants { Allowance, Grant, Kind }
 
 pub fn date(text: Str) -> Date { Date.parse(text) else panic("a test's date is valid") }
+
+// The steps from which tests generate one customer's events. Features are few, and amounts and
+// lifetimes are small, so that grants often overlap, tie and run out.
+pub type Step =
+  | subscribe(Amount, Scope, cap: Amount)
+  | trial(Amount, Scope, Lifetime)
+  | pack(Amount, Scope, Lifetime)
+  | use(Amount, Feature)
+  | correct(which: u8, Amount)
+  | wait_ten_days
+  | end_month
+
+pub type Amount = Int where 0 <= it <= 12
+pub type Feature = api | export | search
+pub data Scope { api: Bool, export: Bool, search: Bool }
+
+pub table Lifetime  | days: Int {
+  today             | 0
+  ten_days          | 10
+  thirty_days       | 30
+  to_month_end      | 0
+  to_next_month_end | 31
+  a_quarter         | 90
+}
+
+fn Scope.features(self) -> List<Text> {
+  var features = List<Text>()
+  if @api { features.push("api") }
+  if @export { features.push("export") }
+  if @search { features.push("search") }
+  features
+}
+
+fn later(day: Date, days: Int) -> Date { day.plus_days(days) else panic("tests stay near 2027") }
+
+fn grant(name: Str, kind: Kind, left: Amount, scope: Scope, day: Date, life: Lifetime) -> Grant {
+  var last_day = later(day, life.days)
+  if life is :to_month_end | :to_next_month_end { last_day = last_day.year_month().last_day() }
+  Grant { name, kind, features: scope.features(), last_day, left }
+}
+
+// Returns valid events, which start on 2027-01-01.
+pub fn events_from(steps: [Step]) -> List<Event> {
+  var events = List<Event>(), uses = List<Text>(), day = date("2027-01-01")
+  for number, step in steps {
+    name = "n{number}"
+    month_end = day.year_month().last_day()
+    match step {
+      :subscribe(units, scope, rollover_cap) => {
+        allowance = Allowance { name, units, features: scope.features(), rollover_cap }
+        events.push(Event { day, action: :subscribe(allowance) })
+      }
+      :trial(units, scope, life) => {
+        events.push(Event { day, action: :give(grant(name, :trial, units, scope, day, life)) })
+      }
+      :pack(units, scope, life) => {
+        events.push(Event { day, action: :give(grant(name, :pack, units, scope, day, life)) })
+      }
+      :use(units, feature) => {
+        events.push(Event { day, action: :use(Usage { name, feature: feature.name, units }) })
+        uses.push(name)
+      }
+      :correct(which, units) => if not uses.is_empty() {
+        correction = Correction { name: uses[Int(which) % uses.size], units }
+        events.push(Event { day, action: :correct(correction) })
+      }
+      :wait_ten_days => day = min(later(day, 10), month_end)
+      :end_month => {
+        events.push(Event { day: month_end, action: :end_month })
+        day = later(month_end, 1)
+      }
+    }
+  }
+
+  events
+}

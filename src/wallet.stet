@@ -9,7 +9,8 @@ pub type Wallet {
   pub readonly granted: Total = 0,
   pub readonly used: Total = 0,  // Usage that grants paid for.
   pub readonly expired: Total = 0,
-  pub readonly excess: Total = 0,  // Usage that no grant paid for.
+  pub readonly excess: Total = 0,          // Usage that no grant paid for.
+  pub readonly earlier_excess: Total = 0,  // The part of that from before this month.
 }
   // No unit is lost or invented.
   claim @granted == @used + @expired + @grants.sum(grant => grant.left)
@@ -115,6 +116,7 @@ pub fn Wallet.end_month(edit self) {
   claim @used == old @used and @excess == old @excess
 
   next = @today.year_month().plus_months(1) else panic("the calendar's last month never ends")
+  @earlier_excess = @excess
   @roll_over(next.last_day())
   @advance(next.first_day())
   for allowance in copy @allowances { @give(allowance.grant_on(@today)) }

@@ -1,0 +1,73 @@
+// The new meter: a customer's wallet, with the history that corrections need, and the billing.
+import time { Date }
+import ./events { Bill, Correction, Event }
+import ./grants { Total }
+import ./wallet { Wallet }
+
+pub type Account {
+  pub readonly wallet: Wallet,
+  opening: Wallet,
+  history: List<Event> = [],           // Each use has its corrected units.
+  positions: Map<Text, Size> = Map(),  // Where each use is in the history, by its name.
+  billed: Total = 0,                   // All the units on the bills so far.
+}
+  // Each unit of the corrected usage is paid for once, by a grant or as excess.
+  claim @wallet.used + @wallet.excess == @history.sum(event => units_used(event))
+  claim @opening.used + @opening.excess == 0
+
+spec fn units_used(event: Event) -> Int {
+  if event.action is :use(usage) { usage.units } else { 0 }
+}
+
+pub fn Account.open(day: Date) -> Account { Account { wallet: Wallet(day), opening: Wallet(day) } }
+
+// Returns the bill, if the event is a month end. Events have to be in the order of their days.
+pub fn Account.apply(edit self, event: Event) -> Bill? {
+  // The bills so far add up to the excess use so far, whatever has been corrected.
+  claim (result is not none) == (event.action is :end_month)
+  claim match result {
+    some(bill) => old @billed + bill.excess + bill.adjustment == @billed == @wallet.excess
+    none => @billed == old @billed
+  }
+
+  bill = if event.action is :end_month { some(@due()) } else { none }
+  if event.action is :use(usage) { @positions[usage.name] = @history.size }
+  play(edit @wallet, event)
+  @history.push(event)
+  if event.action is :correct(correction) { @correct(correction) }
+  if bill is not none { @billed = @wallet.excess }
+  bill
+}
+
+// The bill that the customer would get if the month ended now.
+pub fn Account.due(self) -> Bill {
+  Bill {
+    excess: @wallet.excess - @wallet.earlier_excess,
+    adjustment: @wallet.earlier_excess - @billed,
+  }
+}
+
+// Giving the units back wouldn't be enough, since later use may have run into excess for want of
+// them. So the history is mended, and paid for again.
+fn Account.correct(edit self, correction: Correction) {
+  claim @billed == old @billed
+
+  at = @positions.get(correction.name) else panic("a correction names an earlier use")
+  :use(usage) = edit @history[at].action else panic("only uses have positions")
+  usage.units = correction.units
+  @wallet = @opening
+  for event in @history { play(edit @wallet, event) }
+}
+
+fn play(edit wallet: Wallet, event: Event) {
+  claim wallet.used + wallet.excess == old wallet.used + old wallet.excess + units_used(event)
+
+  wallet.advance(event.day)
+  match event.action {
+    :subscribe(allowance) => wallet.subscribe(allowance)
+    :give(grant) => wallet.give(grant)
+    :use(usage) => wallet.pay(usage.feature, usage.units)
+    :correct(_) => {}  // The use that it names has been mended.
+    :end_month => wallet.end_month()
+  }
+}
