@@ -1,0 +1,146 @@
+// How one event is written as a line of a log.
+import time { Date }
+import ./events { Action, Correction, Event, Usage }
+import ./grants { Allowance, Grant, Kind, Units }
+
+// A month end has no customer, since it's for all of them.
+pub data Line { customer: Text?, event: Event }
+
+pub data BadLine { reason: Text }
+
+type Words { words: List<Str>, at: Size = 0 }
+
+fn Words.next(edit self, expected: Str) -> Text {
+  word = @words.get(@at) else fail BadLine { reason: "expected {expected}, but the line ends" }
+  @at += 1
+  word
+}
+
+// Passes over the next word if it's this one.
+fn Words.skip(edit self, keyword: Str) -> Bool {
+  is_there = @words.get(@at) is some(word) and word == keyword
+  if is_there { @at += 1 }
+  is_there
+}
+
+fn unexpected(expected: Str, word: Str) -> BadLine {
+  BadLine { reason: "expected {expected}, but found \"{word}\"" }
+}
+
+fn Words.keyword(edit self, keyword: Str) {
+  word = @next("\"{keyword}\"")
+  if word != keyword { fail unexpected("\"{keyword}\"", word) }
+}
+
+fn Words.date(edit self) -> Date {
+  expected = "a date such as 2027-01-31"
+  word = @next(expected)
+
+  // The old meter's calendar has no year 0.
+  if Date.parse(word) is some(date) and date.year > 0 { return date }
+  fail unexpected(expected, word)
+}
+
+fn Words.units(edit self) -> Units {
+  expected = "a whole number of units from 0 to {Int.max_value()}"
+  word = @next(expected)
+  if word.parse_digits(10) is some(number) and Units.of(number) is some(units) { return units }
+  fail unexpected(expected, word)
+}
+
+// Reads the optional "for a,b". Features are sorted, so that equal sets of them compare as equal.
+fn Words.features(edit self) -> List<Text> {
+  if not @skip("for") { return [] }
+  expected = "features such as export,search"
+  word = @next(expected)
+  var features: List<Text> = word.split(',').map(feature => "{feature}").sorted()
+  if features.has("") { fail unexpected(expected, word) }
+  features.dedup()
+  features
+}
+
+fn Words.allowance(edit self, take name: Text, units: Units) -> Allowance {
+  rollover_cap = if @skip("rollover") { @units() } else { 0 }
+  Allowance { name, units, rollover_cap, features: @features() }
+}
+
+fn Words.grant(edit self, take name: Text, kind: Kind, units: Units, today: Date) -> Grant {
+  @keyword("until")
+  last_day = @date()
+  if last_day < today {
+    fail BadLine { reason: "the {kind.name} expires before it's given" }
+  }
+
+  Grant { name, kind, last_day, left: units, features: @features() }
+}
+
+fn Words.usage(edit self, take name: Text, units: Units) -> Usage {
+  @keyword("of")
+  feature = @next("a feature")
+  if feature.has(',') { fail unexpected("one feature", feature) }
+  Usage { name, feature, units }
+}
+
+type Verb = allowance | trial | pack | use | correct
+
+fn Words.customer_line(edit self, day: Date) -> Line {
+  expected = "allowance, trial, pack, use, correct or month-end"
+  word = @next(expected)
+  verb = Verb.from_name(word) else fail unexpected(expected, word)
+  customer = @next("a customer")
+  name = @next("a name")
+  units = @units()
+  action: Action = match verb {
+    :allowance => :subscribe(@allowance(name, units))
+    :trial => :give(@grant(name, :trial, units, day))
+    :pack => :give(@grant(name, :pack, units, day))
+    :use => :use(@usage(name, units))
+    :correct => :correct(Correction { name, units })
+  }
+
+  Line { customer, event: Event { day, action } }
+}
+
+// Returns none for a blank line or a comment.
+pub fn parse(bytes: [u8]) -> Line? {
+  if bytes.trim().is_empty() or bytes.trim().starts_with("#") { return none }
+  text = bytes.utf8() else fail BadLine { reason: "the line isn't UTF-8" }
+  var words = Words { words: text.words().list() }
+
+  // Names are printed in the report.
+  if words.words.any(word => word.chars.any(char => char.is_unsafe_to_print())) {
+    fail BadLine { reason: "the line has a control character" }
+  }
+
+  day = words.date()
+  line = if words.skip("month-end") {
+    Line { customer: none, event: Event { day, action: :end_month } }
+  } else {
+    words.customer_line(day)
+  }
+
+  if words.words.get(words.at) is some(extra) { fail unexpected("the end of the line", extra) }
+  line
+}
+
+pub fn format(customer: Str, event: Event) -> Text {
+  rest = match event.action {
+    :subscribe(terms) => {
+      rollover = if terms.rollover_cap > 0 { " rollover {terms.rollover_cap}" } else { "" }
+      "allowance {customer} {terms.name} {terms.units}{rollover}{limited_to(terms.features)}"
+    }
+    :give(grant) => {
+      terms = "until {grant.last_day}{limited_to(grant.features)}"
+      "{grant.kind.name} {customer} {grant.name} {grant.left} {terms}"
+    }
+    :use(usage) => "use {customer} {usage.name} {usage.units} of {usage.feature}"
+    :correct(correction) => "correct {customer} {correction.name} {correction.units}"
+    :end_month => "month-end"
+  }
+
+  "{event.day} {rest}"
+}
+
+fn limited_to(features: [Text]) -> Text {
+  if features.is_empty() { "" } else { " for {features.join(",")}" }
+}

@@ -1,0 +1,49 @@
+import ./helpers { Step, date, events_from }
+
+test "a line that's written reads back the same" (steps: List<Step>) {
+  for event in events_from(steps) {
+    line = parse(format("acme", event)) else panic("it isn't blank")
+    expect line.event == event
+    expect line.customer == if event.action is :end_month { none } else { some("acme") }
+  }
+}
+
+test "spacing is free, and features are a set" {
+  line = parse("  2027-01-03\ttrial  acme welcome 50 until 2027-01-20 for b,a,b ")
+  grant = Grant {
+    name: "welcome",
+    kind: :trial,
+    features: ["a", "b"],
+    last_day: date("2027-01-20"),
+    left: 50,
+  }
+
+  expect line?.event == Event { day: date("2027-01-03"), action: :give(grant) }
+}
+
+test "blank lines and comments hold no event" { expect parse(each("", " \t", " # note")) is none }
+
+fn refusal(bytes: [u8]) -> Text {
+  _ = parse(bytes) catch e { return e.reason }
+  "accepted"
+}
+
+test "a bad line is refused with its reason" {
+  expect refusal([0xff]) == "the line isn't UTF-8"
+  expect refusal(concat(["2027-01-01 use a", [27], " u 1 of f"]))
+    == "the line has a control character"
+  expect refusal(each("2027-02-30 month-end", "0000-01-31 month-end"))
+    .starts_with("expected a date")
+  expect refusal("2027-01-01 rollover a r 1").starts_with("expected allowance, trial")
+  expect refusal("2027-01-01 use a u 1") == `expected "of", but the line ends`
+  expect refusal("2027-01-01 use a u 1 of f,g") == `expected one feature, but found "f,g"`
+  expect refusal("2027-01-01 allowance a b 1 for f,").starts_with("expected features")
+  expect refusal("2027-01-02 pack a p 1 until 2027-01-01") == "the pack expires before it's given"
+  expect refusal("2027-01-31 month-end a") == `expected the end of the line, but found "a"`
+}
+
+test "units are whole numbers that fit an Int" {
+  expect refusal("2027-01-01 correct a u 9223372036854775807") == "accepted"
+  units = each("-1", "1.5", "9223372036854775808", "99999999999999999999999")
+  expect refusal("2027-01-01 correct a u {units}").starts_with("expected a whole number")
+}
