@@ -1,0 +1,74 @@
+// A whole log, sorted out by customer. Neither meter is fed an event that's refused here.
+import time { Date, YearMonth }
+import ./events { Action, Event }
+import ./lines { BadLine }
+
+pub data Entry { line_number: Size, event: Event }
+
+pub type Customer {
+  pub readonly entries: List<Entry> = [],  // With every month end since the first of them.
+  pub readonly use_names: Set<Text> = Set(),
+  grant_names: Set<Text> = Set(),
+}
+
+pub type EventLog {
+  pub readonly customers: Map<Text, Customer> = Map(),
+  pub readonly line_count: Size = 0,
+  today: Date? = none,  // No later line may be dated before this, or in another month.
+}
+
+pub fn EventLog.new() -> EventLog { EventLog {} }
+
+pub fn EventLog.add_line(edit self, bytes: [u8]) {
+  @line_count += 1
+  line = lines.parse(bytes) else return
+  @today = day_after_event(@today else line.event.day, line.event)
+
+  entry = Entry { line_number: @line_count, event: line.event }
+  if line.customer is some(name) {
+    edit customer = @customers.get_or_insert(name, Customer {})
+    customer.check_names(entry.event.action)
+    customer.entries.push(entry)
+  } else {
+    for _, edit customer in @customers { customer.entries.push(entry) }
+  }
+}
+
+// Returns the earliest day that the next event may have.
+fn day_after_event(today: Date, event: Event) -> Date {
+  month: YearMonth = today.year_month()
+  if event.day < today {
+    fail BadLine { reason: "the log has already reached {today}" }
+  }
+
+  if event.day > month.last_day() {
+    fail BadLine { reason: "\"{month.last_day()} month-end\" has to come first" }
+  }
+
+  if event.action is not :end_month { return event.day }
+  if event.day != month.last_day() {
+    fail BadLine { reason: "this month ends on {month.last_day()}" }
+  }
+
+  event.day.plus_days(1) else fail BadLine { reason: "no month follows {month}" }
+}
+
+fn Customer.check_names(edit self, action: Action) {
+  match action {
+    :subscribe(allowance) => add_name(edit @grant_names, allowance.name, "grant")
+    :give(grant) => add_name(edit @grant_names, grant.name, "grant")
+    :use(usage) => add_name(edit @use_names, usage.name, "use")
+    :correct(correction) => if not @use_names.has(correction.name) {
+      fail BadLine { reason: "this customer has no earlier use named \"{correction.name}\"" }
+    }
+    :end_month => {}
+  }
+}
+
+fn add_name(edit names: Set<Text>, name: Str, what: Str) {
+  if names.has(name) {
+    fail BadLine { reason: "this customer already has a {what} named \"{name}\"" }
+  }
+
+  names.add(name)
+}

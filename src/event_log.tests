@@ -1,0 +1,46 @@
+fn read(texts: [Str]) -> EventLog {
+  var log = EventLog()
+  for text in texts { log.add_line(text) }
+  log
+}
+
+fn refusal(texts: [Str]) -> Text {
+  _ = read(texts) catch e { return e.reason }
+  "accepted"
+}
+
+test "each customer gets their own lines, and the month ends after the first of them" {
+  log = read([
+    "# January",
+    "2027-01-05 use ann u 1 of api",
+    "2027-01-31 month-end",
+    "2027-02-01 use bob u 1 of api",
+    "2027-02-28 month-end",
+  ])
+  numbers = log.customers.map((name, customer) => {
+    "{name} {customer.entries.map(entry => entry.line_number)}"
+  })
+
+  expect numbers == ["ann [2, 3, 5]", "bob [4, 5]"]
+}
+
+test "days never go back, and each month is ended once, on its last day" {
+  use = "2028-02-05 use a u 1 of f"
+  end = "2028-02-29 month-end"
+  expect refusal([use, "2028-02-04 use b u 1 of f"]) == "the log has already reached 2028-02-05"
+  expect refusal([use, "2028-03-01 use a v 1 of f"]) == `"2028-02-29 month-end" has to come first`
+  expect refusal([use, "2028-02-28 month-end"]) == "this month ends on 2028-02-29"
+  expect refusal([end, end]) == "the log has already reached 2028-03-01"
+  expect refusal([end, "2028-02-29 use a u 1 of f"]) == "the log has already reached 2028-03-01"
+  expect refusal(["9999-12-31 month-end"]) == "no month follows 9999-12"
+}
+
+test "a name stands for one grant or one use of its customer" {
+  use = "2027-01-05 use a x 1 of f"
+  pack = "2027-01-05 pack a x 1 until 2027-01-05"
+  expect refusal([use, pack, "2027-01-05 correct a x 2"]) == "accepted"
+  expect refusal([use, use]) == `this customer already has a use named "x"`
+  expect refusal([pack, "2027-01-05 allowance a x 1"])
+    == `this customer already has a grant named "x"`
+  expect refusal([use, "2027-01-05 correct b x 2"]) == `this customer has no earlier use named "x"`
+}
