@@ -1,11 +1,11 @@
 // The new meter: a customer's wallet, with the history that corrections need, and the billing.
 import time { Date }
-import ./events { Bill, Correction, Event }
+import ./events { Bill, Correction, Event, Statement }
 import ./grants { Total }
 import ./wallet { Wallet }
 
 pub type Account {
-  pub readonly wallet: Wallet,
+  wallet: Wallet,
   opening: Wallet,
   history: List<Event> = [],           // Each use has its corrected units.
   positions: Map<Text, Size> = Map(),  // Where each use is in the history, by its name.
@@ -39,8 +39,17 @@ pub fn Account.apply(edit self, event: Event) -> Bill? {
   bill
 }
 
-// The bill that the customer would get if the month ended now.
-pub fn Account.due(self) -> Bill {
+pub fn Account.statement(self) -> Statement {
+  Statement {
+    grants: @wallet.grants.filter(grant => grant.left > 0),
+    granted: @wallet.granted,
+    used: @wallet.used,
+    expired: @wallet.expired,
+    due: @due(),
+  }
+}
+
+fn Account.due(self) -> Bill {
   Bill {
     excess: @wallet.excess - @wallet.earlier_excess,
     adjustment: @wallet.earlier_excess - @billed,

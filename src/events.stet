@@ -21,3 +21,20 @@ pub data Bill {
   // What corrections add to earlier months' excess use. It's negative for a refund.
   adjustment: Total,
 }
+
+// What a meter says that a customer holds.
+pub data Statement {
+  grants: List<Grant>,  // Those with units left, in the order in which they'd pay.
+  granted: Total,
+  used: Total,
+  expired: Total,
+  due: Bill,  // The bill that the customer would get if the month ended now.
+}
+
+pub fn Statement.remaining(self) -> Total { @grants.sum(grant => Total(grant.left)) }
+
+pub fn Statement.adds_up(self) -> Bool {
+  claim result == (@granted == @used + @expired + @grants.sum(grant => grant.left))
+
+  @granted == @used + @expired + @remaining()
+}

@@ -1,6 +1,7 @@
 import time { Date }
 import ./events { Correction, Event, Usage }
 import ./grants { Allowance, Grant, Kind }
+import ./lines
 
 pub fn date(text: Str) -> Date { Date.parse(text) else panic("a test's date is valid") }
 
@@ -78,4 +79,9 @@ pub fn events_from(steps: [Step]) -> List<Event> {
   }
 
   events
+}
+
+// Reads one customer's events from the lines of a log.
+pub fn events_in(texts: [Str]) -> List<Event> {
+  texts.map(text => (lines.parse(text) else panic("a test's line isn't blank")).event)
 }

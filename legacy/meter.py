@@ -1,0 +1,113 @@
+"""The older usage meter. It stores one customer's grants, and records their usage.
+
+It chooses the grant that pays by its kind, and never looks at which one expires first.
+"""
+import calendar
+from collections import namedtuple
+from datetime import timedelta
+
+PAYING_ORDER = ["allowance", "rollover", "trial", "pack"]
+
+# A grant with no features pays for any.
+Grant = namedtuple("Grant", "name kind features last_day left rollover_cap")
+Plan = namedtuple("Plan", "name units features rollover_cap")
+Bill = namedtuple("Bill", "excess adjustment")
+
+
+def end_of_month(day):
+    return day.replace(day=calendar.monthrange(day.year, day.month)[1])
+
+
+class Books:
+    """The grants and the running totals at one point in the journal."""
+
+    def __init__(self):
+        self.grants = []  # In the order in which they pay.
+        self.plans = []
+        self.granted = self.used = self.expired = self.excess = self.earlier_excess = 0
+
+    def expire(self, day):
+        self.expired += sum(grant.left for grant in self.grants if grant.last_day < day)
+        self.grants = [grant for grant in self.grants if grant.last_day >= day and grant.left]
+
+    def add_grant(self, _day, grant):
+        self.granted += grant.left
+        self.grants.append(grant)
+        self.grants.sort(key=lambda each: PAYING_ORDER.index(each.kind))
+
+    def add_plan(self, day, plan):
+        self.plans.append(plan)
+        self.renew(day, plan)
+
+    def renew(self, day, plan):
+        last_day = end_of_month(day)
+        self.add_grant(day, Grant(plan.name, "allowance", plan.features, last_day, plan.units, plan.rollover_cap))
+
+    def draw(self, _day, feature, units):
+        for index, grant in enumerate(self.grants):
+            if units and (not grant.features or feature in grant.features):
+                drawn = min(units, grant.left)
+                self.grants[index] = grant._replace(left=grant.left - drawn)
+                self.used += drawn
+                units -= drawn
+        self.excess += units
+
+    def close_month(self, day):
+        first_day = end_of_month(day) + timedelta(days=1)
+        self.earlier_excess = self.excess
+        for index, grant in enumerate(self.grants):
+            if grant.rollover_cap:
+                kept = min(grant.left, grant.rollover_cap)
+                self.expired += grant.left - kept
+                self.grants[index] = Grant(grant.name, "rollover", grant.features, end_of_month(first_day), kept, 0)
+        self.expire(first_day)
+        for plan in self.plans:
+            self.renew(first_day, plan)
+
+
+class Meter:
+    """One customer's account. Calls have to come in the order of their days."""
+
+    def __init__(self):
+        self.books = Books()
+        self.journal = []  # Each entry is a day, the method of Books to call, and its arguments.
+        self.usage_entries = {}
+        self.billed = 0
+
+    def add_plan(self, day, plan):
+        self._record(day, Books.add_plan, plan)
+
+    def add_grant(self, day, grant):
+        self._record(day, Books.add_grant, grant)
+
+    def record_usage(self, day, name, feature, units):
+        self.usage_entries[name] = len(self.journal)
+        self._record(day, Books.draw, feature, units)
+
+    def correct_usage(self, day, name, units):
+        """Mends the journal, and posts it again."""
+        index = self.usage_entries[name]
+        used_on, method, (feature, _) = self.journal[index]
+        self.journal[index] = (used_on, method, (feature, units))
+        self.books = Books()
+        for entry in self.journal:
+            self._post(*entry)
+        self._record(day, Books.expire)
+
+    def close_month(self, day):
+        bill = self.due()
+        self.billed = self.books.excess
+        self._record(day, Books.close_month)
+        return bill
+
+    def due(self):
+        """Returns the bill that the customer would get if the month ended now."""
+        return Bill(self.books.excess - self.books.earlier_excess, self.books.earlier_excess - self.billed)
+
+    def _record(self, day, method, *arguments):
+        self.journal.append((day, method, arguments))
+        self._post(day, method, arguments)
+
+    def _post(self, day, method, arguments):
+        self.books.expire(day)
+        method(self.books, day, *arguments)

@@ -1,0 +1,39 @@
+"""The Python side of old_meter.stet, which turns events into calls of the older meter."""
+import meter
+from stet import Action, Bill, Grant, Kind, Statement
+
+
+class OldAccount:
+    def __init__(self, account):
+        self.account = account
+
+    @staticmethod
+    def open():
+        return OldAccount(meter.Meter())
+
+    def apply(self, event):
+        match event.action:
+            case Action.subscribe(terms):
+                plan = meter.Plan(terms.name, terms.units, terms.features, terms.rollover_cap)
+                self.account.add_plan(event.day, plan)
+            case Action.give(grant):
+                stored = meter.Grant(grant.name, grant.kind.value, grant.features, grant.last_day, grant.left, 0)
+                self.account.add_grant(event.day, stored)
+            case Action.use(usage):
+                self.account.record_usage(event.day, usage.name, usage.feature, usage.units)
+            case Action.correct(correction):
+                self.account.correct_usage(event.day, correction.name, correction.units)
+            case Action.end_month:
+                return Bill(*self.account.close_month(event.day))
+            case other:
+                raise ValueError(f"the old meter has no call for {other}")
+        return None
+
+    def statement(self):
+        books = self.account.books
+        grants = [
+            Grant(grant.name, Kind(grant.kind), grant.features, grant.last_day, grant.left, grant.rollover_cap)
+            for grant in books.grants
+            if grant.left
+        ]
+        return Statement(grants, books.granted, books.used, books.expired, Bill(*self.account.due()))

@@ -1,0 +1,14 @@
+// One customer's account in the older meter, legacy/meter.py. old_meter.py answers the port.
+import glue
+import ./events { Bill, Event, Statement }
+
+pub foreign type OldAccount
+
+pub port OldMeter {
+  OldAccount.open() -> OldAccount
+
+  // Returns the bill, if the event is a month end.
+  OldAccount.apply(edit self, event: Event) -> Bill? fails glue.LibraryError
+
+  OldAccount.statement(self) readonly -> Statement fails glue.LibraryError
+}

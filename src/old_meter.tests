@@ -1,0 +1,57 @@
+// These tests call the real Python.
+import ./account { Account }
+import ./helpers { Step, date, events_from, events_in }
+
+test "the old meter draws by kind and then by age, whatever expires first" {
+  var meter = OldAccount.open()
+  for event in events_in([
+    "2027-01-01 pack a older 10 until 2027-12-31",
+    "2027-01-01 pack a newer 10 until 2027-02-02",
+    "2027-01-01 trial a welcome 10 until 2027-06-30",
+    "2027-01-01 allowance a base 10 rollover 4",
+    "2027-01-31 month-end",
+  ]) {
+    _ = meter.apply(event)
+  }
+
+  expect meter.statement().grants.map(grant => "{grant.name} {grant.kind.name} {grant.left}") == [
+    "base allowance 10", "base rollover 4", "welcome trial 10", "older pack 10", "newer pack 10",
+  ]
+  _ = meter.apply(events_in(["2027-02-01 use a u 27 of api"])[0])
+  expect meter.statement().grants.map(grant => "{grant.name} {grant.left}")
+    == ["older 7", "newer 10"]
+}
+
+test "the old meter loses no unit, and charges no excess beside an eligible grant" (
+  steps: List<Step>,
+) {
+  var meter = OldAccount.open()
+  for event in events_from(steps) {
+    before = meter.statement()
+    _ = meter.apply(event)
+    after = meter.statement()
+    expect after.adds_up()
+    if event.action is :use(usage) {
+      excess = after.due.excess - before.due.excess
+      expect after.used - before.used + excess == usage.units
+      expect excess == 0 or not after.grants.any(grant => grant.covers(usage.feature))
+    }
+  }
+}
+
+// When each use is of nothing or empties every eligible grant, there's no choice to make.
+test "the two meters differ in nothing but their choice of grant" (steps: List<Step>) {
+  var older = OldAccount.open(), newer = Account.open(date("2027-01-01"))
+  var events = events_from(steps)
+  for edit event in events {
+    if edit event.action is :use(usage) { usage.units *= 100_000 }
+    if edit event.action is :correct(correction) { correction.units *= 100_000 }
+    expect older.apply(event) == newer.apply(event)
+    expect in_name_order(older.statement()) == in_name_order(newer.statement())
+  }
+}
+
+fn in_name_order(take statement: Statement) -> Statement {
+  statement.grants.sort_by(grant => (grant.name[..], Int(grant.kind)))
+  statement
+}
