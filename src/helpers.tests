@@ -1,4 +1,5 @@
 import time { Date }
+import ./event_log { Customer, EventLog }
 import ./events { Correction, Event, Usage }
 import ./grants { Allowance, Grant, Kind }
 import ./lines
@@ -84,4 +85,11 @@ pub fn events_from(steps: [Step]) -> List<Event> {
 // Reads one customer's events from the lines of a log.
 pub fn events_in(texts: [Str]) -> List<Event> {
   texts.map(text => (lines.parse(text) else panic("a test's line isn't blank")).event)
+}
+
+// Returns the one customer of a log that has these events, or none if it has only month ends.
+pub fn customer_with(events: [Event]) -> Customer? {
+  var log = EventLog()
+  for event in events { log.add_line(lines.format("acme", event)) }
+  log.customers.get("acme")
 }

@@ -1,0 +1,40 @@
+// Runs one customer's part of a log through both meters, and notes where they part.
+import time { YearMonth }
+import ./event_log { Customer, Entry }
+import ./meters { Bills, Meters, Statements }
+
+pub data Outcome {
+  difference: Difference?,
+  months: List<BilledMonth>,
+  last_entry: Entry,
+  closing: Statements,
+}
+
+// The first entry after which the holdings differed, and what they were then.
+pub data Difference { entry: Entry, statements: Statements }
+
+pub data BilledMonth { month: YearMonth, bills: Bills }
+
+pub fn run(customer: Customer) -> Outcome {
+  last_entry = customer.entries.last() else panic("a customer comes from a line")
+  var meters = Meters.open(customer.entries[0].event.day)
+  var difference: Difference? = none, months = List<BilledMonth>()
+  for entry in customer.entries {
+    if meters.apply(entry.event) is some(bills) {
+      months.push(BilledMonth { month: entry.event.day.year_month(), bills })
+    }
+
+    if difference is not none { continue }
+    statements = meters.statements()
+    if statements.holdings_differ() { difference = Difference { entry, statements } }
+  }
+
+  Outcome { difference, months, last_entry, closing: meters.statements() }
+}
+
+// A correction can make the bills differ though the holdings never did, so both are asked.
+pub fn Outcome.agrees(self) -> Bool {
+  @difference is none
+    and not @months.any(billed => billed.bills.differ())
+    and not @closing.due().differ()
+}
