@@ -1,0 +1,61 @@
+acme: the holdings first differ after line 7.
+    2027-01-05 use acme u1 30 of search
+
+  grant    kind       pays for  last day    old  new
+  welcome  trial      search    2027-01-20   50   20  *
+  base     allowance  anything  2027-01-31   70  100  *
+
+  The log's bills, in excess units:
+    month                                 old  new
+    2027-01                                20    0
+    2027-02         0 (-5 for earlier months)    0
+    not billed yet                          0    0
+
+  After line 15, this customer's last:
+    grant  kind       pays for  last day    old  new
+    base   allowance  anything  2027-03-31  100  100
+
+    meter  granted  used  expired  remaining
+    old        350   100      150        100
+    new        350   115      135        100
+
+birch: the holdings first differ after line 14.
+    2027-02-10 use birch u2 10 of api
+
+  grant  kind       pays for  last day    old  new
+  base   rollover   anything  2027-02-28   50   40  *
+  base   allowance  anything  2027-02-28   90  100  *
+
+  The log's bills, in excess units:
+    month           old  new
+    2027-01           0    0
+    2027-02           0    0
+    not billed yet    0    0
+
+  After line 15, this customer's last:
+    grant  kind       pays for  last day    old  new
+    base   rollover   anything  2027-03-31   50   50
+    base   allowance  anything  2027-03-31  100  100
+
+    meter  granted  used  expired  remaining
+    old        300    30      120        150
+    new        300    30      120        150
+
+cedar: the holdings never differ.
+
+  The log's bills, in excess units:
+    month           old  new
+    2027-01           0    0
+    2027-02           0    0
+    not billed yet    0    0
+
+  After line 15, this customer's last:
+    grant  kind       pays for  last day    old  new
+    base   allowance  anything  2027-03-31  100  100
+    extra  pack       anything  2027-06-30  480  480
+
+    meter  granted  used  expired  remaining
+    old        800   120      100        580
+    new        800   120      100        580
+
+The meters differ on 2 of 3 customers.

@@ -1,0 +1,109 @@
+// Puts what the shadow run found into words.
+import unicode
+import ./events { Bill, Statement }
+import ./grants { Grant, Units }
+import ./lines
+import ./meters { Bills, Statements }
+import ./shadow { Difference, Outcome }
+
+// Customers who differ come first, in the order in which their holdings parted.
+pub fn write(outcomes: Map<Text, Outcome>, shows_all: Bool) -> Text {
+  var shown = outcomes.filter_map((customer, outcome) => {
+    if shows_all or not outcome.agrees() { some((customer, outcome)) } else { none }
+  })
+
+  shown.sort_by(
+    ((_, outcome)) => (outcome.difference is none, outcome.agrees(), parted_at(outcome))
+  )
+
+  var text = ""
+  for (customer, outcome) in shown { text.add("{section(customer, outcome, shows_all)}\n") }
+  differing = outcomes.count((_, outcome) => not outcome.agrees())
+  customers = outcomes.size.with_noun("customer", "customers")
+  if differing == 0 { return text + "The meters agree on {customers}.\n" }
+  text + "The meters differ on {differing} of {customers}.\n"
+}
+
+fn parted_at(outcome: Outcome) -> Size { outcome.difference?.entry.line_number else 0 }
+
+fn section(customer: Str, outcome: Outcome, shows_all: Bool) -> Text {
+  var paragraphs = List<Text>()
+  if outcome.difference is some(difference) {
+    paragraphs.append(describe_difference(customer, difference))
+  } else {
+    paragraphs.push("{customer}: the holdings never differ.\n")
+  }
+
+  paragraphs.push(indented(describe_bills(outcome, shows_all)))
+  if shows_all { paragraphs.push(indented(describe_closing(outcome))) }
+  paragraphs.join("\n")
+}
+
+fn describe_difference(customer: Str, difference: Difference) -> List<Text> {
+  heading = "{customer}: the holdings first differ after line {difference.entry.line_number}.\n"
+  line = lines.format(customer, difference.entry.event)
+  [heading + indented(indented(line)), indented(holdings_table(difference.statements))]
+}
+
+fn holdings_table(statements: Statements) -> Text {
+  var left = Map<Grant, (Units, Units)>()
+  for grant in statements.newer.grants { left[emptied(grant)] = (0, grant.left) }
+  for grant in statements.older.grants { left.get_or_insert(emptied(grant), (0, 0)).0 = grant.left }
+
+  var rows: List<List<Text>> = [["grant", "kind", "pays for", "last day", "old", "new"]]
+  for row in left.entry_list().sorted_by(row => row.key.last_day) {
+    grant = row.key
+    (older, newer) = row.value
+    features = if grant.features.is_empty() { "anything" } else { grant.features.join(",") }
+    var cells: List<Text> = [grant.name, grant.kind.name, features, "{grant.last_day}"]
+    cells.append(["{older}", "{newer}"])
+    if older != newer { cells.push("*") }
+    rows.push(cells)
+  }
+
+  unicode.format_table(rows, [:left, :left, :left, :left, :right, :right])
+}
+
+// What's the same about a grant in both meters.
+fn emptied(grant: Grant) -> Grant { Grant { ..grant, left: 0 } }
+
+fn describe_bills(outcome: Outcome, shows_all: Bool) -> Text {
+  var labeled: List<(Text, Bills)> = outcome.months.map(billed => ("{billed.month}", billed.bills))
+  labeled.push(("not billed yet", outcome.closing.due()))
+  if not shows_all { labeled.retain(((_, bills)) => bills.differ()) }
+  if labeled.is_empty() { return "No bill in the log differs.\n" }
+
+  heading = if shows_all { "The log's bills" } else { "The log's bills that differ" }
+  "{heading}, in excess units:\n{bills_table(labeled)}"
+}
+
+fn bills_table(labeled: [(Text, Bills)]) -> Text {
+  var rows: List<List<Text>> = [["month", "old", "new"]]
+  for (label, bills) in labeled { rows.push([label, amount(bills.older), amount(bills.newer)]) }
+  indented(unicode.format_table(rows, [:left, :right, :right]))
+}
+
+fn amount(bill: Bill) -> Text {
+  if bill.adjustment == 0 { return "{bill.excess}" }
+  sign = if bill.adjustment > 0 { "+" } else { "" }
+  "{bill.excess} ({sign}{bill.adjustment} for earlier months)"
+}
+
+fn describe_closing(outcome: Outcome) -> Text {
+  rows: List<List<Text>> = [
+    ["meter", "granted", "used", "expired", "remaining"],
+    totals_row("old", outcome.closing.older),
+    totals_row("new", outcome.closing.newer),
+  ]
+  totals = unicode.format_table(rows, [:left, :right, :right, :right, :right])
+  heading = "After line {outcome.last_entry.line_number}, this customer's last:\n"
+  heading + indented("{holdings_table(outcome.closing)}\n{totals}")
+}
+
+fn totals_row(meter: Str, books: Statement) -> List<Text> {
+  [meter, "{books.granted}", "{books.used}", "{books.expired}", "{books.remaining()}"]
+}
+
+fn indented(text: Str) -> Text {
+  text.lines().map(line => if line.is_empty() { "\n" } else { "  {line}\n" }).join("")
+}
