@@ -1,0 +1,76 @@
+// Works out which usage would tell two holdings apart.
+//
+// A probe uses up all that either meter has for a feature. That leaves neither one a choice of
+// grant, so if their excess then differs, it's because of what they held.
+import time { Date }
+import ./grants { Grant, Total }
+import ./meters { Statements }
+
+pub data Probe { day: Date, feature: Text, units: Total }
+
+// Returns probes for the first day of this month on which any would show a difference, or no probes
+// if there's no such day. `features` has all that the grants list, and one that none does.
+pub fn revealing(statements: Statements, today: Date, features: [Text]) -> List<Probe> {
+  for day in changing_days(statements, today) {
+    older = statements.older.grants.filter(grant => day <= grant.last_day)
+    newer = statements.newer.grants.filter(grant => day <= grant.last_day)
+    probes = probes_on(day, older, newer, features)
+    if not probes.is_empty() { return probes }
+  }
+
+  []
+}
+
+// Today, and each later day of the month that follows an expiry.
+fn changing_days(statements: Statements, today: Date) -> List<Date> {
+  month_end = today.year_month().last_day()
+  var days: List<Date> = [today]
+  for grant in statements.older.grants + statements.newer.grants {
+    if grant.last_day >= month_end { continue }
+    days.push(grant.last_day.plus_days(1) else panic("the month has a later day"))
+  }
+
+  days.sort()
+  days.dedup()
+  days
+}
+
+// One probe is enough if some feature has more units in one meter. But grants for overlapping
+// features can cancel out. Then this picks the narrowest set of features whose units differ, and
+// uses up the other sets' grants until nothing hides it.
+fn probes_on(
+  day: Date,
+  take older: List<Grant>,
+  take newer: List<Grant>,
+  features: [Text],
+) -> List<Probe> {
+  var probes = List<Probe>()
+  loop {
+    uneven = uneven_grants(older, newer)
+    narrowest =
+      uneven.min_by(grant => (grant.features.is_empty(), grant.features.size)) else return probes
+    telling =
+      features.first_where(feature => units_for(older, feature) != units_for(newer, feature))
+    feature = telling
+      else features.first_where(each => not narrowest.covers(each) and units_for(uneven, each) > 0)
+      else panic("if no feature shows the narrowest set's difference, another set hides it")
+
+    units = max(units_for(older, feature), units_for(newer, feature))
+    probes.push(Probe { day, feature, units })
+    if telling is not none { return probes }
+    older.retain(grant => not grant.covers(feature))
+    newer.retain(grant => not grant.covers(feature))
+  }
+}
+
+// The grants whose exact set of features has more units in one meter than in the other.
+fn uneven_grants(older: [Grant], newer: [Grant]) -> List<Grant> {
+  var gaps = Map<List<Text>, Total>()
+  for grant in older { gaps.get_or_insert(grant.features, 0) += grant.left }
+  for grant in newer { gaps.get_or_insert(grant.features, 0) -= grant.left }
+  (older + newer).filter(grant => gaps[grant.features] != 0)
+}
+
+fn units_for(grants: [Grant], feature: Str) -> Total {
+  grants.sum(grant => if grant.covers(feature) { Total(grant.left) } else { 0 })
+}
