@@ -5,6 +5,13 @@ acme: the holdings first differ after line 7.
   welcome  trial      search    2027-01-20   50   20  *
   base     allowance  anything  2027-01-31   70  100  *
 
+  This would show on a bill if the log went on from line 7 with:
+    2027-01-05 use acme probe-1 100 of api
+    2027-01-31 month-end
+  The bill would then be, in excess units:
+    month    old  new
+    2027-01   30    0
+
   The log's bills, in excess units:
     month                                 old  new
     2027-01                                20    0
@@ -25,6 +32,8 @@ birch: the holdings first differ after line 14.
   grant  kind       pays for  last day    old  new
   base   rollover   anything  2027-02-28   50   40  *
   base   allowance  anything  2027-02-28   90  100  *
+
+  No further usage was found that would show this on a bill.
 
   The log's bills, in excess units:
     month           old  new

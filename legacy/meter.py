@@ -3,6 +3,7 @@
 It chooses the grant that pays by its kind, and never looks at which one expires first.
 """
 import calendar
+import copy
 from collections import namedtuple
 from datetime import timedelta
 
@@ -25,6 +26,11 @@ class Books:
         self.grants = []  # In the order in which they pay.
         self.plans = []
         self.granted = self.used = self.expired = self.excess = self.earlier_excess = 0
+
+    def copy(self):
+        other = copy.copy(self)
+        other.grants, other.plans = list(self.grants), list(self.plans)
+        return other
 
     def expire(self, day):
         self.expired += sum(grant.left for grant in self.grants if grant.last_day < day)
@@ -73,6 +79,13 @@ class Meter:
         self.journal = []  # Each entry is a day, the method of Books to call, and its arguments.
         self.usage_entries = {}
         self.billed = 0
+
+    def copy(self):
+        other = copy.copy(self)
+        other.books = self.books.copy()
+        other.journal = list(self.journal)
+        other.usage_entries = dict(self.usage_entries)
+        return other
 
     def add_plan(self, day, plan):
         self._record(day, Books.add_plan, plan)

@@ -39,6 +39,8 @@ pub fn Account.apply(edit self, event: Event) -> Bill? {
   bill
 }
 
+pub fn Account.today(self) -> Date { @wallet.today }
+
 pub fn Account.statement(self) -> Statement {
   Statement {
     grants: @wallet.grants.filter(grant => grant.left > 0),

@@ -15,6 +15,11 @@ pub fn Meters.open(day: Date) -> Meters {
   Meters { older: OldAccount.open(), newer: Account.open(day) }
 }
 
+pub fn Meters.fork(self) -> Meters { Meters { older: @older.fork(), newer: @newer } }
+
+// The earliest day that the next event may have.
+pub fn Meters.today(self) -> Date { @newer.today() }
+
 // Returns the bills, if the event is a month end.
 pub fn Meters.apply(edit self, event: Event) -> Bills? {
   old_bill = @older.apply(event) catch e { fail OldMeterFailed { reason: e.message } }

@@ -11,6 +11,9 @@ class OldAccount:
     def open():
         return OldAccount(meter.Meter())
 
+    def fork(self):
+        return OldAccount(self.account.copy())
+
     def apply(self, event):
         match event.action:
             case Action.subscribe(terms):

@@ -7,6 +7,9 @@ pub foreign type OldAccount
 pub port OldMeter {
   OldAccount.open() -> OldAccount
 
+  // Returns a copy, whose later events don't touch this account.
+  OldAccount.fork(self) -> OldAccount
+
   // Returns the bill, if the event is a month end.
   OldAccount.apply(edit self, event: Event) -> Bill? fails glue.LibraryError
 

@@ -5,6 +5,7 @@ import ./grants { Grant, Units }
 import ./lines
 import ./meters { Bills, Statements }
 import ./shadow { Difference, Outcome }
+import ./witness { Witness }
 
 // Customers who differ come first, in the order in which their holdings parted.
 pub fn write(outcomes: Map<Text, Outcome>, shows_all: Bool) -> Text {
@@ -42,7 +43,30 @@ fn section(customer: Str, outcome: Outcome, shows_all: Bool) -> Text {
 fn describe_difference(customer: Str, difference: Difference) -> List<Text> {
   heading = "{customer}: the holdings first differ after line {difference.entry.line_number}.\n"
   line = lines.format(customer, difference.entry.event)
-  [heading + indented(indented(line)), indented(holdings_table(difference.statements))]
+  outlook = if difference.witness is some(witness) {
+    describe_witness(customer, difference.entry.line_number, witness)
+  } else {
+    "No further usage was found that would show this on a bill.\n"
+  }
+
+  [
+    heading + indented(indented(line)),
+    indented(holdings_table(difference.statements)),
+    indented(outlook),
+  ]
+}
+
+fn describe_witness(customer: Str, line_number: Size, witness: Witness) -> Text {
+  var text = if witness.events.any(event => event.action is :use(_)) {
+    "This would show on a bill if the log went on from line {line_number} with:\n"
+  } else {
+    "It takes no further usage for the bills to differ, if line {line_number} is followed by:\n"
+  }
+
+  for event in witness.events { text.add(indented(lines.format(customer, event))) }
+  month_end = witness.events.last() else panic("a bill comes from a month end")
+  table = bills_table([("{month_end.day.year_month()}", witness.bills)])
+  "{text}The bill would then be, in excess units:\n{table}"
 }
 
 fn holdings_table(statements: Statements) -> Text {

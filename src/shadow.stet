@@ -2,6 +2,7 @@
 import time { YearMonth }
 import ./event_log { Customer, Entry }
 import ./meters { Bills, Meters, Statements }
+import ./witness { Witness }
 
 pub data Outcome {
   difference: Difference?,
@@ -11,7 +12,7 @@ pub data Outcome {
 }
 
 // The first entry after which the holdings differed, and what they were then.
-pub data Difference { entry: Entry, statements: Statements }
+pub data Difference { entry: Entry, statements: Statements, witness: Witness? }
 
 pub data BilledMonth { month: YearMonth, bills: Bills }
 
@@ -26,7 +27,9 @@ pub fn run(customer: Customer) -> Outcome {
 
     if difference is not none { continue }
     statements = meters.statements()
-    if statements.holdings_differ() { difference = Difference { entry, statements } }
+    if statements.holdings_differ() {
+      difference = Difference { entry, statements, witness: witness.find(meters, customer) }
+    }
   }
 
   Outcome { difference, months, last_entry, closing: meters.statements() }

@@ -1,0 +1,76 @@
+// Searches for further usage that makes a difference in holdings show on a bill. The usage is run
+// through copies of both real meters, so the bills in the answer are theirs and not a forecast.
+import ./event_log { Customer }
+import ./events { Event, Usage }
+import ./grants { Total, Units }
+import ./meters { Bills, Meters }
+import ./probes { Probe }
+
+// Uses and month ends that could follow the log's line, and the bills at the last month end.
+pub type Witness { pub readonly events: List<Event>, pub readonly bills: Bills }
+  claim @bills.older != @bills.newer
+
+// A possible future, and the events that led to it.
+type Rehearsal { meters: Meters, events: List<Event> = [], last_number: Size = 0 }
+
+pub fn find(meters: Meters, customer: Customer) -> Witness? {
+  by_waiting(Rehearsal { meters: meters.fork() }, customer, features_to_try(customer))
+}
+
+// Lets months go by, until one has a day on which probes show the difference.
+fn by_waiting(take rehearsal: Rehearsal, customer: Customer, features: [Text]) -> Witness? {
+  loop {
+    statements = rehearsal.meters.statements()
+    if not statements.due().differ() {
+      if not statements.holdings_differ() { return none }
+      for probe in probes.revealing(statements, rehearsal.meters.today(), features) {
+        rehearsal.use(probe, customer)
+      }
+    }
+
+    bills = try rehearsal.end_month()
+    if bills.differ() { return Witness { events: rehearsal.events, bills } }
+  }
+}
+
+// Adds uses that the log would accept: their names are new, and each one's units fit on a line.
+fn Rehearsal.use(edit self, probe: Probe, customer: Customer) {
+  var unused = probe.units
+  while unused > 0 {
+    @last_number += 1
+    name = "probe-{@last_number}"
+    if customer.use_names.has(name) { continue }
+    units: Units = Int(min(unused, Total(Int.max_value())))
+    unused -= units
+    _ = @play(Event { day: probe.day, action: :use(Usage { name, feature: probe.feature, units }) })
+  }
+}
+
+// Returns none in the calendar's last month, which can't be ended.
+fn Rehearsal.end_month(edit self) -> Bills? {
+  day = @meters.today().year_month().last_day()
+  if day.plus_days(1) is none { return none }
+  @play(Event { day, action: :end_month })
+}
+
+fn Rehearsal.play(edit self, event: Event) -> Bills? {
+  @events.push(event)
+  @meters.apply(event)
+}
+
+// The features that the customer's lines name, and then one that they don't.
+fn features_to_try(customer: Customer) -> List<Text> {
+  var features = Set<Text>()
+  for entry in customer.entries {
+    match entry.event.action {
+      :subscribe(allowance) => features.extend(allowance.features)
+      :give(grant) => features.extend(grant.features)
+      :use(usage) => _ = features.add(usage.feature)
+      :correct(_) | :end_month => {}
+    }
+  }
+
+  var unnamed = "other"
+  while features.has(unnamed) { unnamed = "yet-{unnamed}" }
+  features.keys() + [unnamed]
+}
