@@ -33,7 +33,14 @@ birch: the holdings first differ after line 14.
   base   rollover   anything  2027-02-28   50   40  *
   base   allowance  anything  2027-02-28   90  100  *
 
-  No further usage was found that would show this on a bill.
+  This would show on a bill if the log went on from line 14 with:
+    2027-02-10 use birch probe-1 90 of api
+    2027-02-28 month-end
+    2027-03-01 use birch probe-2 150 of api
+    2027-03-31 month-end
+  The bill would then be, in excess units:
+    month    old  new
+    2027-03   50    0
 
   The log's bills, in excess units:
     month           old  new

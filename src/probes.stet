@@ -1,7 +1,4 @@
 // Works out which usage would tell two holdings apart.
-//
-// A probe uses up all that either meter has for a feature. That leaves neither one a choice of
-// grant, so if their excess then differs, it's because of what they held.
 import time { Date }
 import ./grants { Grant, Total }
 import ./meters { Statements }
@@ -10,6 +7,9 @@ pub data Probe { day: Date, feature: Text, units: Total }
 
 // Returns probes for the first day of this month on which any would show a difference, or no probes
 // if there's no such day. `features` has all that the grants list, and one that none does.
+//
+// Each probe uses up all that either meter has for its feature. That leaves neither one a choice of
+// grant, so if their excess then differs, it's because of what they held.
 pub fn revealing(statements: Statements, today: Date, features: [Text]) -> List<Probe> {
   for day in changing_days(statements, today) {
     older = statements.older.grants.filter(grant => day <= grant.last_day)
@@ -19,6 +19,22 @@ pub fn revealing(statements: Statements, today: Date, features: [Text]) -> List<
   }
 
   []
+}
+
+// Returns each use that would just empty one of the old meter's capped allowances. The new meter
+// saves those for last, so it would then have more to roll over.
+pub fn nudges(statements: Statements, today: Date, features: [Text]) -> List<Probe> {
+  var probes = List<Probe>()
+  for at, grant in statements.older.grants {
+    if grant.rollover_cap == 0 { continue }
+    for feature in features {
+      if not grant.covers(feature) { continue }
+      units = units_for(statements.older.grants[..at + 1], feature)
+      probes.push(Probe { day: today, feature, units })
+    }
+  }
+
+  probes
 }
 
 // Today, and each later day of the month that follows an expiry.

@@ -14,7 +14,19 @@ pub type Witness { pub readonly events: List<Event>, pub readonly bills: Bills }
 type Rehearsal { meters: Meters, events: List<Event> = [], last_number: Size = 0 }
 
 pub fn find(meters: Meters, customer: Customer) -> Witness? {
-  by_waiting(Rehearsal { meters: meters.fork() }, customer, features_to_try(customer))
+  features = features_to_try(customer)
+  if by_waiting(Rehearsal { meters: meters.fork() }, customer, features) is some(found) {
+    return found
+  }
+
+  // A rollover cap can wipe the difference out, unless an allowance is brought below it first.
+  for nudge in probes.nudges(meters.statements(), meters.today(), features) {
+    var rehearsal = Rehearsal { meters: meters.fork() }
+    rehearsal.use(nudge, customer)
+    if by_waiting(rehearsal, customer, features) is some(found) { return found }
+  }
+
+  none
 }
 
 // Lets months go by, until one has a day on which probes show the difference.

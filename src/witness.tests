@@ -36,6 +36,21 @@ test "the new meter's bill can be the higher one" {
   ]) == ["2027-01-02 use a probe-1 10 of yet-other", "2027-01-31 month-end", "old 0, new 4"]
 }
 
+test "a difference that the rollover cap would wipe out shows after the allowance is spent" {
+  expect found_for([
+    "2027-01-01 allowance a base 100 rollover 50",
+    "2027-01-31 month-end",
+    "2027-02-10 use a u 10 of api",
+  ])
+    == [
+      "2027-02-10 use a probe-1 90 of api",
+      "2027-02-28 month-end",
+      "2027-03-01 use a probe-2 150 of api",
+      "2027-03-31 month-end",
+      "old 50, new 0",
+    ]
+}
+
 test "no usage is added when a correction has made the bills differ already" {
   expect found_for([
     "2027-01-01 allowance a base 10",
@@ -70,12 +85,12 @@ test "nothing is found if it could only show on a bill after the calendar's end"
   ]) == ["not found"]
 }
 
-test "the further lines are a valid log, which gives the bills that were reported" (
+test "each difference gets further lines, which as a log give the bills that were reported" (
   steps: List<Step>,
 ) {
   events = events_from(steps)
   difference = shadow.run(customer_with(events) else return).difference else return
-  witness = difference.witness else return
+  witness = difference.witness else panic("the search missed a difference")
   continued = outcome_of(events[..difference.entry.line_number] + witness.events)
   expect continued.months.last()?.bills == witness.bills
 }
