@@ -1,0 +1,63 @@
+#!/usr/bin/env python3
+"""Runs the built program, $PROGRAM, on large random logs, and tries the usage that it suggests.
+
+An argument multiplies the sizes, for timing by hand.
+"""
+import os
+import random
+import re
+import subprocess
+import sys
+import time
+from datetime import date, timedelta
+
+SCALE = int(sys.argv[1]) if len(sys.argv) > 1 else 1
+FEATURES = ["api", "export", "search"]
+
+
+def random_log(seed, customers, days, lines_per_day, grant_share):
+    """Returns lines, of which about 1 in 20 corrects one of its customer's last 200 uses."""
+    rng, lines, uses = random.Random(seed), [], {}
+    for day in (date(2027, 1, 1) + timedelta(days=n) for n in range(days)):
+        for _ in range(lines_per_day):
+            customer, name, units = f"c{rng.randrange(customers)}", f"n{len(lines)}", rng.randrange(30)
+            if rng.random() < grant_share:
+                scope = rng.choice(["", " for " + ",".join(rng.sample(FEATURES, rng.randint(1, 3)))])
+                kind = rng.choice(["allowance", "trial", "pack"])
+                until = f"until {day + timedelta(days=rng.randrange(90))}"
+                terms = f"rollover {rng.choice([0, 5, 50])}" if kind == "allowance" else until
+                lines.append(f"{day} {kind} {customer} {name} {units * 4} {terms}{scope}")
+            elif customer in uses and rng.random() < 0.05:
+                lines.append(f"{day} correct {customer} {rng.choice(uses[customer][-200:])} {units}")
+            else:
+                lines.append(f"{day} use {customer} {name} {units} of {rng.choice(FEATURES)}")
+                uses.setdefault(customer, []).append(name)
+        if (day + timedelta(days=1)).day == 1:
+            lines.append(f"{day} month-end")
+    return lines
+
+
+def run(lines):
+    done = subprocess.run([os.environ["PROGRAM"]], input="\n".join(lines), capture_output=True, text=True)
+    assert done.returncode == 1 and not done.stderr, (done.returncode, done.stderr)
+    return done.stdout
+
+
+def check(title, lines):
+    started = time.monotonic()
+    report = run(lines)
+    print(f"{title}: {len(lines)} lines in {time.monotonic() - started:.1f} s")
+    assert "No further usage was found" not in report
+
+    sections = [text for text in re.split(r"\n(?=\S)", report) if "first differ" in text]
+    assert sections
+    for section in sections[:: max(1, len(sections) // 10)]:
+        customer, line_number = re.match(r"(\S+): .* line (\d+)", section).groups()
+        further, bill = re.search(r"(?:with|by):\n(.*)\n  The bill would.*?new\n([^\n]*)", section, re.S).groups()
+        own = [line for line in lines[: int(line_number)] if line.split()[2:3] in ([], [customer])]
+        bills = run(own + further.splitlines()).partition("The log's bills that differ")[2]
+        assert bill.split() in [row.split() for row in bills.splitlines()], section
+
+
+check("many customers", random_log(1, 2000 * SCALE, 120, 400 * SCALE, grant_share=0.3))
+check("one busy customer", random_log(2, 1, 360, 10 * SCALE, grant_share=0.01 / SCALE))
