@@ -8,6 +8,7 @@ from collections import namedtuple
 from datetime import timedelta
 
 PAYING_ORDER = ["allowance", "rollover", "trial", "pack"]
+ENTRIES_PER_PAGE = 32
 
 # A grant with no features pays for any.
 Grant = namedtuple("Grant", "name kind features last_day left rollover_cap")
@@ -77,6 +78,7 @@ class Meter:
     def __init__(self):
         self.books = Books()
         self.journal = []  # Each entry is a day, the method of Books to call, and its arguments.
+        self.page_openings = []  # A copy of the books from the top of each page of the journal.
         self.usage_entries = {}
         self.billed = 0
 
@@ -84,6 +86,7 @@ class Meter:
         other = copy.copy(self)
         other.books = self.books.copy()
         other.journal = list(self.journal)
+        other.page_openings = list(self.page_openings)
         other.usage_entries = dict(self.usage_entries)
         return other
 
@@ -98,13 +101,17 @@ class Meter:
         self._record(day, Books.draw, feature, units)
 
     def correct_usage(self, day, name, units):
-        """Mends the journal, and posts it again."""
+        """Mends the journal, and posts it again from the top of that page."""
         index = self.usage_entries[name]
         used_on, method, (feature, _) = self.journal[index]
         self.journal[index] = (used_on, method, (feature, units))
-        self.books = Books()
-        for entry in self.journal:
-            self._post(*entry)
+
+        page = index // ENTRIES_PER_PAGE
+        undone = self.journal[page * ENTRIES_PER_PAGE :]
+        self.books = self.page_openings[page].copy()
+        del self.journal[page * ENTRIES_PER_PAGE :], self.page_openings[page:]
+        for posted_on, method, arguments in undone:
+            self._record(posted_on, method, *arguments)
         self._record(day, Books.expire)
 
     def close_month(self, day):
@@ -118,9 +125,8 @@ class Meter:
         return Bill(self.books.excess - self.books.earlier_excess, self.books.earlier_excess - self.billed)
 
     def _record(self, day, method, *arguments):
+        if len(self.journal) % ENTRIES_PER_PAGE == 0:
+            self.page_openings.append(self.books.copy())
         self.journal.append((day, method, arguments))
-        self._post(day, method, arguments)
-
-    def _post(self, day, method, arguments):
         self.books.expire(day)
         method(self.books, day, *arguments)

@@ -6,20 +6,36 @@ import ./wallet { Wallet }
 
 pub type Account {
   wallet: Wallet,
-  opening: Wallet,
   history: List<Event> = [],           // Each use has its corrected units.
   positions: Map<Text, Size> = Map(),  // Where each use is in the history, by its name.
-  billed: Total = 0,                   // All the units on the bills so far.
+  checkpoints: List<Checkpoint>,
+  checkpoint_gap: Size,
+  billed: Total = 0,  // All the units on the bills so far.
 }
   // Each unit of the corrected usage is paid for once, by a grant or as excess.
-  claim @wallet.used + @wallet.excess == @history.sum(event => units_used(event))
-  claim @opening.used + @opening.excess == 0
+  claim accounts_for(@wallet, @history)
+  claim every saved in @checkpoints {
+    saved.at <= @history.size and accounts_for(saved.wallet, @history[..saved.at])
+  }
+  claim every later in 0..@checkpoints.size {
+    every earlier in 0..later { @checkpoints[earlier].at <= @checkpoints[later].at }
+  }
+
+// The wallet as it was before the history's event `at`, so that a correction needn't replay it all.
+data Checkpoint { at: Size, wallet: Wallet }
+
+spec fn accounts_for(wallet: Wallet, events: [Event]) -> Bool {
+  wallet.used + wallet.excess == events.sum(event => units_used(event))
+}
 
 spec fn units_used(event: Event) -> Int {
   if event.action is :use(usage) { usage.units } else { 0 }
 }
 
-pub fn Account.open(day: Date) -> Account { Account { wallet: Wallet(day), opening: Wallet(day) } }
+pub fn Account.open(day: Date, checkpoint_gap: Size = 64) -> Account {
+  wallet = Wallet(day)
+  Account { wallet, checkpoints: [Checkpoint { at: 0, wallet }], checkpoint_gap }
+}
 
 // Returns the bill, if the event is a month end. Events have to be in the order of their days.
 pub fn Account.apply(edit self, event: Event) -> Bill? {
@@ -32,8 +48,7 @@ pub fn Account.apply(edit self, event: Event) -> Bill? {
 
   bill = if event.action is :end_month { some(@due()) } else { none }
   if event.action is :use(usage) { @positions[usage.name] = @history.size }
-  play(edit @wallet, event)
-  @history.push(event)
+  @record(event)
   if event.action is :correct(correction) { @correct(correction) }
   if bill is not none { @billed = @wallet.excess }
   bill
@@ -64,10 +79,35 @@ fn Account.correct(edit self, correction: Correction) {
   claim @billed == old @billed
 
   at = @positions.get(correction.name) else panic("a correction names an earlier use")
-  :use(usage) = edit @history[at].action else panic("only uses have positions")
+  var undone = @rewind(at)
+  :use(usage) = edit undone[at - @history.size].action else panic("only uses have positions")
   usage.units = correction.units
-  @wallet = @opening
-  for event in @history { play(edit @wallet, event) }
+  for event in take undone { @record(event) }
+}
+
+// Goes back to the last checkpoint at or before this position, and returns the events since.
+fn Account.rewind(edit self, at: Size) -> List<Event> {
+  claim @billed == old @billed and @history + result == old @history
+
+  @checkpoints.retain(saved => saved.at <= at)
+  start = copy @last_checkpoint()
+  @wallet = start.wallet
+  @history.split_off(start.at)
+}
+
+fn Account.record(edit self, take event: Event) {
+  claim @billed == old @billed
+
+  if @history.size - @last_checkpoint().at >= @checkpoint_gap {
+    @checkpoints.push(Checkpoint { at: @history.size, wallet: @wallet })
+  }
+
+  play(edit @wallet, event)
+  @history.push(event)
+}
+
+fn Account.last_checkpoint(self) -> read Checkpoint {
+  @checkpoints.last() else panic("the opening checkpoint is always kept")
 }
 
 fn play(edit wallet: Wallet, event: Event) {

@@ -131,7 +131,7 @@ fn model_of(events: [Event]) -> Model {
 
 test "an account agrees with a model that spends one unit at a time" (steps: List<Step>) {
   events = events_from(steps)
-  var account = Account.open(date("2027-01-01")), billed: Total = 0
+  var account = Account.open(date("2027-01-01"), checkpoint_gap: each(3, 64)), billed: Total = 0
   for event in events {
     if account.apply(event) is some(bill) { billed += bill.excess + bill.adjustment }
   }

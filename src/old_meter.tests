@@ -1,6 +1,6 @@
 // These tests call the real Python.
 import ./account { Account }
-import ./helpers { Step, date, events_from, events_in }
+import ./helpers { Scope, Step, date, events_from, events_in }
 
 test "the old meter draws by kind and then by age, whatever expires first" {
   var meter = OldAccount.open()
@@ -41,6 +41,20 @@ test "the old meter loses no unit, and charges no excess beside an eligible gran
 
 // When each use is of nothing or empties every eligible grant, there's no choice to make.
 test "the two meters differ in nothing but their choice of grant" (steps: List<Step>) {
+  expect_agreement(steps)
+}
+
+test "they still agree when corrections reach back past each meter's checkpoints" {
+  var steps: List<Step> = [:subscribe(9, Scope { api: true, export: false, search: false }, 5)]
+  for round in 0..60 {
+    steps.append([:use(0, :api), :end_month, :use(round % 2, :api), :use(1, :search)])
+    steps.push(:correct(u8.wrap(round * 37), round % 3))
+  }
+
+  expect_agreement(steps)
+}
+
+fn expect_agreement(steps: [Step]) {
   var older = OldAccount.open(), newer = Account.open(date("2027-01-01"))
   var events = events_from(steps)
   for edit event in events {
