@@ -58,6 +58,7 @@ pub fn Wallet.subscribe(edit self, take allowance: Allowance) {
 // Moves on to a later day. Grants that have run out are forgotten too.
 pub fn Wallet.advance(edit self, day: Date) {
   require @today <= day
+  claim @today == day
 
   // No unit expires early.
   claim @grants == (old @grants).filter(grant => day <= grant.last_day and grant.left > 0)
