@@ -22,3 +22,18 @@
 5. After a correction, I hold and owe what I would have if the right number had been recorded.
 6. The difference that's reported is the first one, and the further usage that's reported really
    does give two different bills.
+
+## Other rules
+- Of grants that expire on the same day, the new meter draws an allowance that can roll over last.
+  Otherwise it takes the one with the fewest features, then goes by the old meter's order.
+- An allowance that starts mid-month is given in full. It can't be changed or canceled.
+- Rollover keeps its allowance's name and features. It isn't counted as granted a second time.
+- Lines of the same day take effect in the order in which they're written.
+- A customer's grants need distinct names, and so do their uses. A name is one word.
+- Units are whole numbers from 0 to 2^63 - 1. Years run from 1 to 9999, and December 9999 can't be
+  ended, so a difference that could only show on its bill isn't found.
+- One bad line refuses the whole log, and nothing is reported.
+- Holdings are the units left in each grant. A correction can make bills differ while the holdings
+  never do, and that counts as a difference too, even if the month hasn't been billed yet.
+- The search starts just after the first difference, and ignores the log's later events. It adds only
+  uses and month ends, and may use a feature named `other` to stand for one that no grant lists.
