@@ -99,7 +99,7 @@ fn Account.record(edit self, take event: Event) {
   claim @billed == old @billed
 
   if @history.size - @last_checkpoint().at >= @checkpoint_gap {
-    @checkpoints.push(Checkpoint { at: @history.size, wallet: @wallet })
+    @checkpoints.push(Checkpoint { at: @history.size, wallet: copy @wallet })
   }
 
   play(edit @wallet, event)
