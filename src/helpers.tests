@@ -1,3 +1,4 @@
+import random
 import time { Date }
 import ./event_log { Customer, EventLog }
 import ./events { Correction, Event, Usage }
@@ -44,6 +45,28 @@ fn grant(name: Str, kind: Kind, left: Amount, scope: Scope, day: Date, life: Lif
   var last_day = later(day, life.days)
   if life is :to_month_end | :to_next_month_end { last_day = last_day.year_month().last_day() }
   Grant { name, kind, features: scope.features(), last_day, left }
+}
+
+// Generated lists are short. These steps are enough to fill several pages of the old meter's
+// journal, and to pass several of the new meter's checkpoints.
+pub fn many_steps(seed: u64) -> List<Step> {
+  var rng = random.new(seed), steps = List<Step>()
+  for _ in 0..200 {
+    (units, cap) = (rng.below(13), rng.below(13))
+    scope = Scope { api: rng.below(3) == 0, export: rng.below(3) == 0, search: rng.below(3) == 0 }
+    life = Lifetime.all[rng.below(Lifetime.all.size)]
+    steps.push(match rng.below(40) {
+      0 => :subscribe(units, scope, cap)
+      1..=4 => :trial(units, scope, life)
+      5..=8 => :pack(units, scope, life)
+      9..=13 => :correct(u8(rng.below(256)), units)
+      14..=17 => :wait_ten_days
+      18..=19 => :end_month
+      else => :use(units, Feature.all[rng.below(Feature.all.size)])
+    })
+  }
+
+  steps
 }
 
 // Returns valid events, which start on 2027-01-01.

@@ -1,6 +1,6 @@
 // These tests call the real Python.
 import ./account { Account }
-import ./helpers { Scope, Step, date, events_from, events_in }
+import ./helpers { Scope, Step, date, events_from, events_in, many_steps }
 
 test "the old meter draws by kind and then by age, whatever expires first" {
   var meter = OldAccount.open()
@@ -36,6 +36,29 @@ test "the old meter loses no unit, and charges no excess beside an eligible gran
       expect after.used - before.used + excess == usage.units
       expect excess == 0 or not after.grants.any(grant => grant.covers(usage.feature))
     }
+  }
+}
+
+fn fed(events: [Event]) -> OldAccount {
+  var meter = OldAccount.open()
+  for event in events { _ = meter.apply(event) }
+  meter
+}
+
+// Stet can't see into Python's objects, so only a test can show that a copy shares none of them.
+// The two futures give the same names to different uses, and both correct the past that they share.
+test "a meter and its fork each act as if the other weren't there" (seed: u64) {
+  past = many_steps(seed)[..each(5, 70)]
+  shared_count = events_from(past).size
+  ours = events_from(past + many_steps(seed +% 1)[..100])
+  theirs = events_from(past + many_steps(seed +% 2)[..100])
+  var meter = fed(ours[..shared_count]), fork = meter.fork()
+  var meter_alone = fed(ours[..shared_count]), fork_alone = fed(ours[..shared_count])
+  for at in shared_count..max(ours.size, theirs.size) {
+    if theirs.get(at) is some(event) { expect fork.apply(event) == fork_alone.apply(event) }
+    if ours.get(at) is some(event) { expect meter.apply(event) == meter_alone.apply(event) }
+    expect meter.statement() == meter_alone.statement()
+    expect fork.statement() == fork_alone.statement()
   }
 }
 

@@ -1,6 +1,6 @@
 import ./account { Account }
 import ./events { Bill, Event, Statement }
-import ./helpers { Step, customer_with, events_from, events_in }
+import ./helpers { Step, customer_with, events_from, events_in, many_steps }
 import ./meters { OldMeterFailed }
 import ./old_meter { OldAccount, OldMeter }
 
@@ -51,6 +51,41 @@ test "the difference is at the first line after which the meters hold different 
   }
 
   expect run(customer).difference?.entry.line_number == differing.min()
+}
+
+// Whatever the search tried, the log's own bills and holdings are those of meters that only saw it.
+fn expect_untouched_by_search(events: [Event]) {
+  customer = customer_with(events) else return
+  opened = customer.entries[0].event.day
+  var older = OldAccount.open(), newer = Account.open(opened), months = List<BilledMonth>()
+  for entry in customer.entries {
+    (some(old_bill), some(new_bill)) =
+      (older.apply(entry.event), newer.apply(entry.event)) else continue
+    bills = Bills { older: old_bill, newer: new_bill }
+    months.push(BilledMonth { month: entry.event.day.year_month(), bills })
+  }
+
+  outcome = run(customer)
+  expect outcome.months == months
+  expect outcome.closing == Statements { older: older.statement(), newer: newer.statement() }
+}
+
+test "the search leaves the log's own bills alone" (seed: u64) {
+  expect_untouched_by_search(events_from(many_steps(seed)))
+}
+
+// It takes three years of month ends to show this difference, so the search turns a page of its
+// journal. The log then turns that page too, and corrects a use that's on it.
+test "a search that runs on for years leaves them alone too" {
+  var texts: List<Text> = [
+    "2027-01-01 allowance a base 10 for search",
+    "2027-01-01 pack a long 10 until 2035-12-31",
+    "2027-01-01 pack a short 10 until 2030-01-15",
+    "2027-01-02 use a first 4 of api",
+  ]
+  for number in 0..40 { texts.push("2027-01-03 use a u{number} 1 of search") }
+  texts.append(["2027-01-31 month-end", "2027-02-01 correct a u39 2", "2027-02-28 month-end"])
+  expect_untouched_by_search(events_in(texts.map(text => text[..])))
 }
 
 test "an old meter whose books don't add up isn't believed" {
