@@ -16,6 +16,55 @@ test "meters that agree exit with 0" with scenarios {
     == CommandResult { stdout: "The meters agree on 1 customer.\n" }
 }
 
+// In each meter the correction empties a different grant, but by then both grants are gone.
+const only_bills_differ: List<Text> = [
+  "2027-01-01 allowance a base 10",
+  "2027-01-01 trial a welcome 10 until 2027-01-20",
+  "2027-01-02 use a one 0 of api",
+  "2027-01-25 use a two 10 of api",
+  "2027-01-26 correct a one 10",
+]
+
+fn expect_bill_difference(log: [Text], table: Str) {
+  stdout = """
+    a: the holdings never differ.
+
+      The log's bills that differ, in excess units:
+    {table}
+
+    The meters differ on 1 of 1 customer.
+
+    """
+  expect run_on([log.join("\n")]) == CommandResult { exit_code: 1, stdout }
+}
+
+test "a difference on one bill is enough, billed or not, first or last" with scenarios {
+  expect_bill_difference(only_bills_differ, """
+        month           old  new
+        not billed yet   10    0
+    """)
+
+  january = only_bills_differ + ["2027-01-31 month-end"]
+  expect_bill_difference(each(january, january + ["2027-02-28 month-end"]), """
+        month    old  new
+        2027-01   10    0
+    """)
+}
+
+test "so is a difference in an adjustment alone" with scenarios {
+  late: List<Text> = ["2027-01-31 month-end", "2027-02-01 correct a one 10", "2027-02-28 month-end"]
+  expect_bill_difference(only_bills_differ[..4] + late, """
+        month                           old  new
+        2027-02  0 (+10 for earlier months)    0
+    """)
+}
+
+test "one customer who differs is enough, wherever they come in the log" with scenarios {
+  others: List<Text> = ["2027-01-01 use b u 1 of api", "2027-01-26 use c u 1 of api"]
+  result = run_on([(others[..1] + only_bills_differ + others[1..]).join("\n")])
+  expect result.exit_code == 1 and result.stdout.ends_with("differ on 1 of 3 customers.\n")
+}
+
 test "a bad line is named, and nothing is reported" with scenarios {
   expect run_on(["# A note", "2027-01-02 correct a u 9"]) == CommandResult {
     exit_code: 2,

@@ -22,6 +22,8 @@ pub fn Meters.today(self) -> Date { @newer.today() }
 
 // Returns the bills, if the event is a month end.
 pub fn Meters.apply(edit self, event: Event) -> Bills? {
+  claim if succeeds { (result is not none) == (event.action is :end_month) }
+
   old_bill = @older.apply(event) catch e { fail OldMeterFailed { reason: e.message } }
   newer = try @newer.apply(event)
   older = old_bill else fail OldMeterFailed { reason: "it gave no bill on {event.day}" }
@@ -43,6 +45,12 @@ pub fn Meters.statements(self) -> Statements {
 pub fn Bills.differ(self) -> Bool { @older != @newer }
 
 // The meters list their grants in different orders, which isn't a difference in holdings.
-pub fn Statements.holdings_differ(self) -> Bool { Set.of(@older.grants) != Set.of(@newer.grants) }
+pub fn Statements.holdings_differ(self) -> Bool {
+  claim result
+    == (any grant in @older.grants { not @newer.grants.has(grant) }
+      or any grant in @newer.grants { not @older.grants.has(grant) })
+
+  Set.of(@older.grants) != Set.of(@newer.grants)
+}
 
 pub fn Statements.due(self) -> Bills { Bills { older: @older.due, newer: @newer.due } }

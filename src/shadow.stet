@@ -17,6 +17,14 @@ pub data Difference { entry: Entry, statements: Statements, witness: Witness? }
 pub data BilledMonth { month: YearMonth, bills: Bills }
 
 pub fn run(customer: Customer) -> Outcome {
+  // The verdict is given the bills of every month that the log ends.
+  claim if succeeds {
+    result.months.map(billed => billed.month)
+      == customer.entries
+        .filter(entry => entry.event.action is :end_month)
+        .map(entry => entry.event.day.year_month())
+  }
+
   last_entry = customer.entries.last() else panic("a customer comes from a line")
   var meters = Meters.open(customer.entries[0].event.day)
   var difference: Difference? = none, months = List<BilledMonth>()
@@ -37,6 +45,11 @@ pub fn run(customer: Customer) -> Outcome {
 
 // A correction can make the bills differ though the holdings never did, so both are asked.
 pub fn Outcome.agrees(self) -> Bool {
+  claim result
+    == (@difference is none
+      and every billed in @months { billed.bills.older == billed.bills.newer }
+      and @closing.older.due == @closing.newer.due)
+
   @difference is none
     and not @months.any(billed => billed.bills.differ())
     and not @closing.due().differ()
