@@ -1,11 +1,12 @@
 // The new logic: one customer's credit, and the choice of which grant pays.
 import time { Date }
 import ./grants { Allowance, Grant, Total, Units }
+import ./rules
 
 pub type Wallet {
   pub readonly today: Date,
   pub readonly grants: List<Grant> = [],  // In the order in which they pay.
-  allowances: List<Allowance> = [],
+  pub readonly allowances: List<Allowance> = [],
   pub readonly granted: Total = 0,
   pub readonly used: Total = 0,  // Usage that grants paid for.
   pub readonly expired: Total = 0,
@@ -38,6 +39,7 @@ fn sort_for_paying(edit grants: List<Grant>) {
 
 pub fn Wallet.give(edit self, take grant: Grant) {
   require @today <= grant.last_day
+  claim is_permutation(@grants, old @grants + [old grant])
   claim @granted == old @granted + (old grant).left
   claim @used == old @used and @expired == old @expired and @excess == old @excess
 
@@ -48,6 +50,8 @@ pub fn Wallet.give(edit self, take grant: Grant) {
 
 // Gives this month's units in full, however little of the month is left.
 pub fn Wallet.subscribe(edit self, take allowance: Allowance) {
+  claim is_permutation(@grants, old @grants + [rules.given_by(old allowance, @today)])
+  claim @allowances == old @allowances + [old allowance]
   claim @granted == old @granted + (old allowance).units
   claim @used == old @used and @expired == old @expired and @excess == old @excess
 
@@ -61,7 +65,8 @@ pub fn Wallet.advance(edit self, day: Date) {
   claim @today == day
 
   // No unit expires early.
-  claim @grants == (old @grants).filter(grant => day <= grant.last_day and grant.left > 0)
+  claim @grants == rules.alive_on(old @grants, day)
+  claim @expired == old @expired + (old @grants).sum(grant => rules.lapsed(grant, day))
   claim @granted == old @granted and @used == old @used and @excess == old @excess
 
   @expired += @grants.sum(grant => if grant.last_day < day { Total(grant.left) } else { 0 })
@@ -114,22 +119,60 @@ pub fn Wallet.pay(edit self, feature: Str, units: Units) {
 
 // Ends today's month, and starts the next with its rollover and fresh allowances.
 pub fn Wallet.end_month(edit self) {
-  claim @used == old @used and @excess == old @excess
+  claim rules.starts_next_month(old @today, @today)
+  claim rules.renews(old @grants, @allowances, @today, @grants)
+  claim @granted == old @granted + @allowances.sum(allowance => allowance.units)
+
+  // No unit is written off that the customer was entitled to keep.
+  claim @expired == old @expired + (old @grants).sum(grant => rules.forfeited(grant, @today))
+  claim @used == old @used and @excess == old @excess and @earlier_excess == @excess
 
   next = @today.year_month().plus_months(1) else panic("the calendar's last month never ends")
   @earlier_excess = @excess
-  @roll_over(next.last_day())
+  @roll_over(next.first_day())
+  spec first_day = next.first_day()
+  spec rolled = (old @grants).map(grant => rules.carried_into(grant, first_day))
+  prove is_permutation(rules.alive_on(@grants, first_day), rules.alive_on(rolled, first_day))
+  prove @grants.sum(grant => rules.lapsed(grant, first_day))
+    == rolled.sum(grant => rules.lapsed(grant, first_day))
+  proof rules.forfeits_add_up(old @grants, first_day)
   @advance(next.first_day())
-  for allowance in copy @allowances { @give(allowance.grant_on(@today)) }
+  @renew()
+}
+
+fn Wallet.renew(edit self) {
+  claim is_permutation(
+    @grants,
+    old @grants + @allowances.map(terms => rules.given_by(terms, @today)),
+  )
+  claim @granted == old @granted + @allowances.sum(allowance => allowance.units)
+  claim identical(self, Wallet { ..old self, grants: @grants, granted: @granted })
+
+  for at, allowance in copy @allowances {
+    invariant is_permutation(
+      @grants,
+      old @grants + @allowances[..at].map(terms => rules.given_by(terms, @today)),
+    )
+
+    spec before = @grants
+    @give(allowance.grant_on(@today))
+    prove is_permutation(@grants, before + [rules.given_by(allowance, @today)])
+    prove @allowances[..at + 1].map(terms => rules.given_by(terms, @today))
+      == @allowances[..at].map(terms => rules.given_by(terms, @today))
+        + [rules.given_by(allowance, @today)]
+  }
 }
 
 // What an allowance has left, up to its cap, becomes rollover. Those units were granted already,
 // so they aren't counted again, and they don't roll over a second time.
-fn Wallet.roll_over(edit self, last_day: Date) {
-  require @today <= last_day
+fn Wallet.roll_over(edit self, first_day: Date) {
+  require @today <= first_day
+  claim is_permutation(@grants, (old @grants).map(grant => rules.carried_into(grant, first_day)))
+  claim @expired == old @expired + (old @grants).sum(grant => rules.above_cap(grant))
   claim @granted == old @granted and @used == old @used and @excess == old @excess
   claim @today == old @today
 
+  last_day = first_day.year_month().last_day()
   for edit grant in @grants {
     if grant.rollover_cap == 0 { continue }
     kept = min(grant.left, grant.rollover_cap)
