@@ -2,6 +2,7 @@
 import time { Date }
 import ./events { Bill, Correction, Event, Statement }
 import ./grants { Total }
+import ./rules
 import ./wallet { Wallet }
 
 pub type Account {
@@ -25,11 +26,7 @@ pub type Account {
 data Checkpoint { at: Size, wallet: Wallet }
 
 spec fn accounts_for(wallet: Wallet, events: [Event]) -> Bool {
-  wallet.used + wallet.excess == events.sum(event => units_used(event))
-}
-
-spec fn units_used(event: Event) -> Int {
-  if event.action is :use(usage) { usage.units } else { 0 }
+  wallet.used + wallet.excess == events.sum(event => rules.units_used(event))
 }
 
 pub fn Account.open(day: Date, checkpoint_gap: Size = 64) -> Account {
@@ -39,6 +36,8 @@ pub fn Account.open(day: Date, checkpoint_gap: Size = 64) -> Account {
 
 // Returns the bill, if the event is a month end. Events have to be in the order of their days.
 pub fn Account.apply(edit self, event: Event) -> Bill? {
+  claim if event.action is not :correct(_) { rules.are_kept(old @wallet, event, @wallet) }
+
   // The bills so far add up to the excess use so far, whatever has been corrected.
   claim (result is not none) == (event.action is :end_month)
   claim match result {
@@ -96,6 +95,7 @@ fn Account.rewind(edit self, at: Size) -> List<Event> {
 }
 
 fn Account.record(edit self, take event: Event) {
+  claim rules.are_kept(old @wallet, old event, @wallet)
   claim @billed == old @billed
 
   if @history.size - @last_checkpoint().at >= @checkpoint_gap {
@@ -111,7 +111,7 @@ fn Account.last_checkpoint(self) -> read Checkpoint {
 }
 
 fn play(edit wallet: Wallet, event: Event) {
-  claim wallet.used + wallet.excess == old wallet.used + old wallet.excess + units_used(event)
+  claim rules.are_kept(old wallet, event, wallet)
 
   wallet.advance(event.day)
   match event.action {

@@ -1,7 +1,91 @@
 // The new meter's rules, as terms for claims. None of this runs, and it's kept apart from the code
 // that it judges, so that one slip can't change both.
 import time { Date }
+import ./events { Event }
 import ./grants { Allowance, Grant }
+import ./wallet { Wallet }
+
+// All that one event may do to a wallet. A correction only moves it on to its day: the rest of what
+// it does is to mend an earlier event.
+pub spec fn are_kept(before: Wallet, event: Event, after: Wallet) -> Bool {
+  holds_rightly(before, event, after) and counts_rightly(before, event, after)
+}
+
+spec fn holds_rightly(before: Wallet, event: Event, after: Wallet) -> Bool {
+  held = alive_on(before.grants, event.day)
+  match event.action {
+    :subscribe(allowance) => is_permutation(after.grants, held + [given_by(allowance, event.day)])
+    :give(grant) => is_permutation(after.grants, held + [grant])
+    :use(usage) => only_eligible_pay(held, usage.feature, after.grants)
+      and soonest_pays_first(held, usage.feature, after.grants)
+      and (after.excess == before.excess or none_left_for(after.grants, usage.feature))
+    :correct(_) => after.grants == held
+    :end_month => renews(held, before.allowances, after.today, after.grants)
+  }
+}
+
+spec fn counts_rightly(before: Wallet, event: Event, after: Wallet) -> Bool {
+  granted = match event.action {
+    :subscribe(allowance) => allowance.units
+    :give(grant) => grant.left
+    :end_month => before.allowances.sum(allowance => allowance.units)
+    :use(_) | :correct(_) => 0
+  }
+
+  expired = before.grants.sum(grant => lapsed(grant, event.day))
+    + if event.action is :end_month {
+      alive_on(before.grants, event.day).sum(grant => forfeited(grant, after.today))
+    } else {
+      0
+    }
+
+  after.granted == before.granted + granted
+    and after.expired == before.expired + expired
+    and after.used + after.excess == before.used + before.excess + units_used(event)
+    and after.used >= before.used
+    and after.excess >= before.excess
+    and after.allowances
+      == if event.action is :subscribe(allowance) {
+        before.allowances + [allowance]
+      } else {
+        before.allowances
+      }
+    and if event.action is :end_month {
+      starts_next_month(event.day, after.today) and after.earlier_excess == after.excess
+    } else {
+      after.today == event.day and after.earlier_excess == before.earlier_excess
+    }
+}
+
+pub spec fn units_used(event: Event) -> Int {
+  if event.action is :use(usage) { usage.units } else { 0 }
+}
+
+// Paying only takes units away, and only from eligible grants.
+pub spec fn only_eligible_pay(before: [Grant], feature: Str, after: [Grant]) -> Bool {
+  after.size == before.size and every at, grant in before {
+    after[at] == Grant { ..grant, left: after[at].left }
+      and after[at].left <= grant.left
+      and (grant.covers(feature) or after[at].left == grant.left)
+  }
+}
+
+// A grant pays only once every eligible grant that expires sooner is empty.
+pub spec fn soonest_pays_first(before: [Grant], feature: Str, after: [Grant]) -> Bool {
+  after.size == before.size and every at, grant in before {
+    if after[at].left < grant.left {
+      every other in after {
+        if other.covers(feature) and other.last_day < grant.last_day { other.left == 0 }
+      }
+    }
+  }
+}
+
+pub spec fn none_left_for(grants: [Grant], feature: Str) -> Bool {
+  every grant in grants {
+    if grant.covers(feature) { grant.left == 0 }
+  }
+}
 
 // The grants that can still pay on this day.
 pub spec fn alive_on(grants: [Grant], day: Date) -> [Grant] {

@@ -81,32 +81,21 @@ pub fn Wallet.pay(edit self, feature: Str, units: Units) {
   claim @used >= old @used and @excess >= old @excess
   claim @granted == old @granted and @expired == old @expired and @today == old @today
 
-  // Paying only takes units away, and only from eligible grants.
-  claim @grants.size == (old @grants).size
-  claim every at, before in old @grants {
-    @grants[at] == Grant { ..before, left: @grants[at].left }
-      and @grants[at].left <= before.left
-      and (before.covers(feature) or @grants[at].left == before.left)
-  }
-
-  // A grant pays only once every eligible grant that expires sooner is empty.
-  claim every at, before in old @grants {
-    if @grants[at].left < before.left {
-      every other in @grants {
-        if other.covers(feature) and other.last_day < before.last_day { other.left == 0 }
-      }
-    }
-  }
+  claim rules.only_eligible_pay(old @grants, feature, @grants)
+  claim rules.soonest_pays_first(old @grants, feature, @grants)
 
   // There's no excess use while an eligible grant has units left.
-  claim if @excess > old @excess {
-    every grant in @grants {
-      if grant.covers(feature) { grant.left == 0 }
-    }
-  }
+  claim if @excess > old @excess { rules.none_left_for(@grants, feature) }
 
   var unpaid = units
-  for edit grant in @grants {
+  for at, edit grant in @grants {
+    // Units only reach a grant once the eligible ones before it are empty.
+    invariant unpaid == 0 or rules.none_left_for(@grants[..at], feature)
+    invariant every payer in 0..at {
+      @grants[payer].left == (old @grants)[payer].left
+        or rules.none_left_for(@grants[..payer], feature)
+    }
+
     if not grant.covers(feature) { continue }
     drawn = min(grant.left, unpaid)
     grant.left -= drawn
