@@ -25,7 +25,7 @@ test "excess use is billed once" {
 test "units that a correction frees pay for later excess use" {
   var account = overdrawn()
   _ = account.on("2027-01-04", :correct(Correction { name: "first", units: 20 }))
-  expect account.wallet.grants[0].left == 30
+  expect account.journal.wallet.grants[0].left == 30
   expect account.due() == Bill { excess: 0, adjustment: 0 }
 }
 
@@ -33,7 +33,7 @@ test "a correction to a billed month adjusts the next bill, and revives no expir
   var account = overdrawn()
   _ = account.on("2027-01-31", :end_month)
   _ = account.on("2027-02-02", :correct(Correction { name: "first", units: 20 }))
-  expect account.wallet.grants.is_empty() and account.wallet.expired == 30
+  expect account.journal.wallet.grants.is_empty() and account.journal.wallet.expired == 30
   expect account.on("2027-02-28", :end_month) == Bill { excess: 0, adjustment: -50 }
 
   _ = account.on("2027-03-02", :correct(Correction { name: "first", units: 60 }))
@@ -137,9 +137,10 @@ test "an account agrees with a model that spends one unit at a time" (steps: Lis
   }
 
   model = model_of(events)
-  expect account.wallet.granted == model.granted and account.wallet.expired == model.expired
-  expect account.wallet.grants.sum(grant => grant.left) == model.tokens.size
-  for grant in account.wallet.grants {
+  expect account.journal.wallet.granted == model.granted
+    and account.journal.wallet.expired == model.expired
+  expect account.journal.wallet.grants.sum(grant => grant.left) == model.tokens.size
+  for grant in account.journal.wallet.grants {
     expect grant.left == model.tokens.count(token => {
       (token.name, token.kind, token.last_day) == (grant.name, grant.kind, grant.last_day)
     })
