@@ -10,6 +10,12 @@ pub type Account {
   positions: Map<Text, Size> = Map(),  // Where each use is in the history, by its name.
   billed: Total = 0,                   // All the units on the bills so far.
 }
+  claim every name, at in @positions {
+    at < @journal.history.size and rules.is_use_named(@journal.history[at], name)
+  }
+  claim every at, event in @journal.history {
+    if event.action is :use(usage) { @positions.get(usage.name) == at }
+  }
 
 pub fn Account.open(day: Date, checkpoint_gap: Size = 64) -> Account {
   Account { journal: Journal.open(day, checkpoint_gap) }
@@ -17,6 +23,12 @@ pub fn Account.open(day: Date, checkpoint_gap: Size = 64) -> Account {
 
 // Returns the bill, if the event is a month end. Events have to be in the order of their days.
 pub fn Account.apply(edit self, event: Event) -> Bill? {
+  require not (event.action is :use(usage) and @positions.has(usage.name))
+
+  // A correction changes the units of the use that it names, and nothing else. The journal's own
+  // claim then says that the wallet is what the right number would have made it.
+  claim @journal.history == rules.put_right(old @journal.history, event) + [event]
+  claim @journal.opened == old @journal.opened
   claim if event.action is not :correct(_) {
     rules.are_kept(old @journal.wallet, event, @journal.wallet)
   }
@@ -34,6 +46,14 @@ pub fn Account.apply(edit self, event: Event) -> Bill? {
   if event.action is :correct(correction) { @correct(correction) }
   if bill is not none { @billed = @journal.wallet.excess }
   bill
+}
+
+// Only the corrected history matters, and not what its uses were first recorded as. Two customers
+// who share it hold the same, and what they've been billed and are due comes to the same.
+pub proof fn corrections_leave_no_trace(a: Account, b: Account) {
+  require a.journal.opened == b.journal.opened, a.journal.history == b.journal.history
+  claim a.statement().grants == b.statement().grants and a.due().excess == b.due().excess
+  claim a.billed + a.due().adjustment == b.billed + b.due().adjustment
 }
 
 pub fn Account.today(self) -> Date { @journal.wallet.today }

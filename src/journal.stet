@@ -6,11 +6,17 @@ import ./rules
 import ./wallet { Wallet }
 
 pub type Journal {
+  pub readonly opened: Date,
   pub readonly wallet: Wallet,
   pub readonly history: List<Event> = [],  // Each use has its corrected units.
   checkpoints: List<Checkpoint>,
   checkpoint_gap: Size,
 }
+  // The wallet is just what it would be if this history had been recorded in the first place.
+  claim replayed(@opened, @history) == @wallet
+  claim every saved in @checkpoints {
+    saved.at <= @history.size and replayed(@opened, @history[..saved.at]) == saved.wallet
+  }
   // Each unit of the corrected usage is paid for once, by a grant or as excess.
   claim accounts_for(@wallet, @history)
   claim every saved in @checkpoints {
@@ -23,17 +29,30 @@ pub type Journal {
 // The wallet as it was before the history's event `at`, so that a correction needn't replay it all.
 data Checkpoint { at: Size, wallet: Wallet }
 
+// Plays the events from the start, with no checkpoints. It's none if one of them would panic.
+spec fn replayed(opened: Date, events: [Event]) -> Wallet? {
+  last = events.last() else return Wallet(opened)
+  played(try replayed(opened, events[..events.size - 1]), last)
+}
+
+// A claim can't call play itself, since that edits its argument.
+fn played(take wallet: Wallet, event: Event) -> Wallet? {
+  play(edit wallet, event)
+  wallet
+}
+
 spec fn accounts_for(wallet: Wallet, events: [Event]) -> Bool {
   wallet.used + wallet.excess == events.sum(event => rules.units_used(event))
 }
 
 pub fn Journal.open(day: Date, checkpoint_gap: Size) -> Journal {
   wallet = Wallet(day)
-  Journal { wallet, checkpoints: [Checkpoint { at: 0, wallet }], checkpoint_gap }
+  Journal { opened: day, wallet, checkpoints: [Checkpoint { at: 0, wallet }], checkpoint_gap }
 }
 
 pub fn Journal.record(edit self, take event: Event) {
   claim rules.are_kept(old @wallet, old event, @wallet)
+  claim @history == old @history + [old event] and @opened == old @opened
 
   if @history.size - @last_checkpoint().at >= @checkpoint_gap {
     @checkpoints.push(Checkpoint { at: @history.size, wallet: copy @wallet })
@@ -46,15 +65,27 @@ pub fn Journal.record(edit self, take event: Event) {
 // Giving the units back wouldn't be enough, since later use may have run into excess for want of
 // them. So the history is mended, and paid for again.
 pub fn Journal.mend(edit self, at: Size, units: Units) {
+  require at < @history.size
+  claim @history == (old @history).with_item_at(at, rules.with_units((old @history)[at], units))
+  claim @opened == old @opened
+
   var undone = @rewind(at)
   :use(usage) = edit undone[at - @history.size].action else panic("only a use is mended")
   usage.units = units
-  for event in take undone { @record(event) }
+  spec kept = @history
+  spec mended = undone
+  prove kept + mended
+    == (old @history).with_item_at(at, rules.with_units((old @history)[at], units))
+  for done, event in take undone {
+    invariant @history == kept + mended[..done]
+
+    @record(event)
+  }
 }
 
 // Goes back to the last checkpoint at or before this position, and returns the events since.
 fn Journal.rewind(edit self, at: Size) -> List<Event> {
-  claim @history + result == old @history
+  claim @history + result == old @history and @opened == old @opened
 
   @checkpoints.retain(saved => saved.at <= at)
   start = copy @last_checkpoint()

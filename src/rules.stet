@@ -1,8 +1,8 @@
 // The new meter's rules, as terms for claims. None of this runs, and it's kept apart from the code
 // that it judges, so that one slip can't change both.
 import time { Date }
-import ./events { Event }
-import ./grants { Allowance, Grant }
+import ./events { Event, Usage }
+import ./grants { Allowance, Grant, Units }
 import ./wallet { Wallet }
 
 // All that one event may do to a wallet. A correction only moves it on to its day: the rest of what
@@ -59,6 +59,25 @@ spec fn counts_rightly(before: Wallet, event: Event, after: Wallet) -> Bool {
 
 pub spec fn units_used(event: Event) -> Int {
   if event.action is :use(usage) { usage.units } else { 0 }
+}
+
+// The history as it should have been, once this event is known. Only a correction changes it.
+pub spec fn put_right(history: [Event], event: Event) -> [Event] {
+  :correct(correction) = event.action else return history
+  history.map(past => if is_use_named(past, correction.name) {
+    with_units(past, correction.units)
+  } else {
+    past
+  })
+}
+
+pub spec fn is_use_named(event: Event, name: Str) -> Bool {
+  event.action is :use(usage) and usage.name == name
+}
+
+pub spec fn with_units(event: Event, units: Units) -> Event {
+  :use(usage) = event.action else return event
+  Event { ..event, action: :use(Usage { ..usage, units }) }
 }
 
 // Paying only takes units away, and only from eligible grants.
