@@ -40,6 +40,9 @@ pub fn Account.apply(edit self, event: Event) -> Bill? {
     none => @billed == old @billed
   }
 
+  // A bill is what the last statement said was due.
+  claim if result is some(bill) { bill == (old self).due() }
+
   bill = if event.action is :end_month { some(@due()) } else { none }
   if event.action is :use(usage) { @positions[usage.name] = @journal.history.size }
   @journal.record(event)
@@ -59,6 +62,12 @@ pub proof fn corrections_leave_no_trace(a: Account, b: Account) {
 pub fn Account.today(self) -> Date { @journal.wallet.today }
 
 pub fn Account.statement(self) -> Statement {
+  // The rules that are proved of the wallet hold of what's compared and reported.
+  claim result.grants == rules.alive_on(@journal.wallet.grants, @journal.wallet.today)
+  claim result.granted == result.used + result.expired + result.grants.sum(grant => grant.left)
+  claim result.granted == @journal.wallet.granted and result.used == @journal.wallet.used
+  claim result.due == @due()
+
   Statement {
     grants: @journal.wallet.grants.filter(grant => grant.left > 0),
     granted: @journal.wallet.granted,
@@ -69,6 +78,10 @@ pub fn Account.statement(self) -> Statement {
 }
 
 fn Account.due(self) -> Bill {
+  // This month's excess is shown apart, and with it the bills come to all the excess so far.
+  claim result.excess == @journal.wallet.excess - @journal.wallet.earlier_excess
+  claim @billed + result.excess + result.adjustment == @journal.wallet.excess
+
   Bill {
     excess: @journal.wallet.excess - @journal.wallet.earlier_excess,
     adjustment: @journal.wallet.earlier_excess - @billed,

@@ -18,6 +18,8 @@ pub type Wallet {
   // An expired grant is never held, so it can't pay.
   claim every grant in @grants { @today <= grant.last_day }
   claim is_soonest_first(@grants)
+  // A month's excess is never negative, so only an adjustment can be a refund.
+  claim 0 <= @earlier_excess <= @excess
 
 spec fn is_soonest_first(grants: [Grant]) -> Bool {
   every later in 0..grants.size {
