@@ -1,6 +1,6 @@
 import ./events { Action, Usage }
 import ./grants { Grant, Kind }
-import ./helpers { Step, date, events_from }
+import ./helpers { Step, date, events_from, many_steps }
 
 fn Account.on(edit self, day: Str, action: Action) -> Bill? {
   @apply(Event { day: date(day), action })
@@ -130,6 +130,12 @@ fn model_of(events: [Event]) -> Model {
 }
 
 test "an account agrees with a model that spends one unit at a time" (steps: List<Step>) {
+  expect_same_as_model(steps)
+}
+
+test "it does in a long log too" (seed: u64) { expect_same_as_model(many_steps(seed)) }
+
+fn expect_same_as_model(steps: [Step]) {
   events = events_from(steps)
   var account = Account.open(date("2027-01-01"), checkpoint_gap: each(3, 64)), billed: Total = 0
   for event in events {

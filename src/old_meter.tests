@@ -1,5 +1,6 @@
 // These tests call the real Python.
 import ./account { Account }
+import ./grants { Total }
 import ./helpers { Scope, Step, date, events_from, events_in, many_steps }
 
 test "the old meter draws by kind and then by age, whatever expires first" {
@@ -25,16 +26,25 @@ test "the old meter draws by kind and then by age, whatever expires first" {
 test "the old meter loses no unit, and charges no excess beside an eligible grant" (
   steps: List<Step>,
 ) {
+  expect_rules_kept(steps)
+}
+
+test "nor does it in a long log" (seed: u64) { expect_rules_kept(many_steps(seed)) }
+
+fn expect_rules_kept(steps: [Step]) {
   var meter = OldAccount.open()
   for event in events_from(steps) {
     before = meter.statement()
     _ = meter.apply(event)
     after = meter.statement()
-    expect after.adds_up()
+    expect after.adds_up() and after.grants.all(grant => event.day <= grant.last_day)
     if event.action is :use(usage) {
       excess = after.due.excess - before.due.excess
       expect after.used - before.used + excess == usage.units
       expect excess == 0 or not after.grants.any(grant => grant.covers(usage.feature))
+      expect after.grants.filter(grant => not grant.covers(usage.feature)) == before.grants.filter(
+        grant => not grant.covers(usage.feature) and event.day <= grant.last_day
+      )
     }
   }
 }
@@ -43,6 +53,43 @@ fn fed(events: [Event]) -> OldAccount {
   var meter = OldAccount.open()
   for event in events { _ = meter.apply(event) }
   meter
+}
+
+// The log as it would be if each use had been recorded rightly, and so never corrected.
+fn recorded_rightly(events: [Event]) -> List<Event> {
+  var right = List<Event>()
+  for event in events {
+    :correct(correction) = event.action else {
+      right.push(event)
+      continue
+    }
+
+    for edit past in right {
+      if edit past.action is :use(usage) and usage.name == correction.name {
+        usage.units = correction.units
+      }
+    }
+  }
+
+  right
+}
+
+// The closing statement, with all that's been billed added to its adjustment.
+fn held_and_owed(events: [Event]) -> Statement {
+  var meter = OldAccount.open(), billed: Total = 0
+  for event in events {
+    if meter.apply(event) is some(bill) { billed += bill.excess + bill.adjustment }
+  }
+
+  var statement = meter.statement()
+  statement.due.adjustment += billed
+  statement
+}
+
+test "after corrections, the old meter has what the right numbers would have given" (seed: u64) {
+  // The last use brings both meters to the same day.
+  events = events_from(many_steps(seed)[..each(20, 70, 200)] + [Step.use(0, :api)])
+  expect held_and_owed(events) == held_and_owed(recorded_rightly(events))
 }
 
 // Stet can't see into Python's objects, so only a test can show that a copy shares none of them.

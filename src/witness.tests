@@ -1,4 +1,4 @@
-import ./helpers { Step, customer_with, events_from, events_in }
+import ./helpers { Step, customer_with, events_from, events_in, many_steps }
 import ./lines
 import ./shadow { Outcome }
 
@@ -88,6 +88,20 @@ test "nothing is found if it could only show on a bill after the calendar's end"
 test "each difference gets further lines, which as a log give the bills that were reported" (
   steps: List<Step>,
 ) {
+  expect_true_witness(steps)
+}
+
+test "so does a difference that comes late in a long log" (seed: u64) {
+  // Uses of nothing let grants pile up before the meters have a choice to make.
+  var steps = many_steps(seed)
+  for edit step in steps[..80] {
+    if step is :use(_, _) | :correct(_, _) { step = :use(0, :api) }
+  }
+
+  expect_true_witness(steps)
+}
+
+fn expect_true_witness(steps: [Step]) {
   events = events_from(steps)
   difference = shadow.run(customer_with(events) else return).difference else return
   witness = difference.witness else panic("the search missed a difference")
