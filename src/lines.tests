@@ -36,6 +36,7 @@ test "a bad line is refused with its reason" {
     .starts_with("expected a date")
   expect refusal("2027-01-01 rollover a r 1").starts_with("expected allowance, trial")
   expect refusal("2027-01-01 use a u 1") == `expected "of", but the line ends`
+  expect refusal("2027-01-01 use a u 1 for f") == `expected "of", but found "for"`
   expect refusal("2027-01-01 use a u 1 of f,g") == `expected one feature, but found "f,g"`
   expect refusal("2027-01-01 allowance a b 1 for f,").starts_with("expected features")
   expect refusal("2027-01-02 pack a p 1 until 2027-01-01") == "the pack expires before it's given"

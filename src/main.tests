@@ -1,5 +1,7 @@
 // These tests run the real main, with the real Python, on a simulated machine.
+import glue
 import server/scenarios { CommandResult, run_command }
+import ./old_meter { OldMeter }
 
 fn run_on(log: [Str], options: Str = "") -> CommandResult {
   var result = CommandResult {}
@@ -65,11 +67,32 @@ test "one customer who differs is enough, wherever they come in the log" with sc
   expect result.exit_code == 1 and result.stdout.ends_with("differ on 1 of 3 customers.\n")
 }
 
+test "the report says when no usage is needed, and when none was found" with scenarios {
+  var partly_spent = only_bills_differ
+  partly_spent[3] = "2027-01-25 use a two 5 of api"
+  expect run_on([partly_spent.join("\n")]).stdout.contains(
+    "It takes no further usage for the bills to differ, if line 5 is followed by:\n    2027-01-31 month-end\n"
+  )
+
+  result = run_on([
+    "9999-12-01 pack a long 10 until 9999-12-31",
+    "9999-12-01 pack a short 10 until 9999-12-15",
+    "9999-12-02 use a u 4 of api",
+  ])
+  expect result.exit_code == 1 and result.stdout.contains("No further usage was found")
+}
+
 test "a bad line is named, and nothing is reported" with scenarios {
   expect run_on(["# A note", "2027-01-02 correct a u 9"]) == CommandResult {
     exit_code: 2,
     stderr: "allowance: line 2: this customer has no earlier use named \"u\"\n",
   }
+}
+
+test "an old meter that fails gives no verdict" with scenarios {
+  OldMeter.apply.answer_next(glue.LibraryError { message: "no journal" })
+  expect run_on(["2027-01-01 allowance a base 5"])
+    == CommandResult { exit_code: 3, stderr: "allowance: the old meter failed on a: no journal\n" }
 }
 
 test "the log may come on standard input, and a missing one is an error" with scenarios {

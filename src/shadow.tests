@@ -1,4 +1,6 @@
+import glue
 import ./account { Account }
+import ./event_log { EventLog }
 import ./events { Bill, Event, Statement }
 import ./helpers { Step, customer_with, events_from, events_in, many_steps }
 import ./meters { OldMeterFailed }
@@ -92,4 +94,53 @@ test "an old meter whose books don't add up isn't believed" {
   due = Bill { excess: 0, adjustment: 0 }
   OldMeter.statement.answer_next(Statement { grants: [], granted: 1, used: 0, expired: 0, due })
   expect outcome_of(["2027-01-01 allowance a base 1"]) fails OldMeterFailed { .. }
+}
+
+test "an old meter that raises an error, or gives no bill, stops the run" {
+  log = ["2027-01-01 use a u 0 of api", "2027-01-31 month-end"]
+  OldMeter.apply.answer_next(glue.LibraryError { message: "no journal" })
+  expect outcome_of(log) fails OldMeterFailed { reason: "no journal" }
+
+  OldMeter.statement.answer_next(glue.LibraryError { message: "no books" })
+  expect outcome_of(log) fails OldMeterFailed { reason: "no books" }
+
+  for _ in log { OldMeter.apply.answer_next(none) }
+  expect outcome_of(log) fails OldMeterFailed { reason: "it gave no bill on 2027-01-31" }
+}
+
+// Lines that come in any order, with few names, and with days around the calendar's last month end.
+type Day = early | month_end | next_month | calendar_end
+type Name = x | y
+type Verb = allowance | trial | pack | use | correct | month_end
+data CarelessLine { day: Day, verb: Verb, customer: Name, name: Name, is_huge: Bool, until: Day }
+
+table date_of(day: Day) -> Str {
+  :early        => "9999-11-10"
+  :month_end    => "9999-11-30"
+  :next_month   => "9999-12-01"
+  :calendar_end => "9999-12-31"
+}
+
+fn CarelessLine.written(self) -> Text {
+  units = if @is_huge { Int.max_value() } else { 3 }
+  start = "{date_of(@day)} {@verb.name} {@customer.name} {@name.name} {units}"
+  match @verb {
+    :allowance => "{start} rollover 2"
+    :trial | :pack => "{start} until {date_of(@until)}"
+    :use => "{start} of api"
+    :correct => start
+    :month_end => "{date_of(@day)} month-end"
+  }
+}
+
+// The meters panic at an event that they can't take, and count on the log to have refused it.
+test "both meters can run whatever lines the log accepts" (careless: List<CarelessLine>) {
+  var log = EventLog()
+  for line in careless {
+    var longer = copy log
+    longer.add_line(line.written()) catch _ { continue }
+    log = longer
+  }
+
+  for _, customer in log.customers { expect run(customer) succeeds }
 }

@@ -29,6 +29,14 @@ echo '2027-01-05 use acme u1 30 of search' >> log
 expect_exit 1 "$PROGRAM" log
 expect_text out 'acme: the holdings first differ after line 3.'
 
+# A report that can't be written mustn't pass for a verdict.
+if [ -w /dev/full ]; then
+  expect_exit 3 sh -c '"$PROGRAM" log > /dev/full'
+  expect_text err 'the report is incomplete'
+fi
+
+expect_exit 2 "$PROGRAM" --no-such-option log
+
 expect_exit 2 "$PROGRAM" missing
 expect_text err 'no such file or folder'
 
