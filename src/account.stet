@@ -18,6 +18,8 @@ pub type Account {
   }
 
 pub fn Account.open(day: Date, checkpoint_gap: Size = 64) -> Account {
+  claim result.journal.opened == day and result.journal.history.is_empty() and result.billed == 0
+
   Account { journal: Journal.open(day, checkpoint_gap) }
 }
 

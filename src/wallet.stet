@@ -27,7 +27,12 @@ spec fn is_soonest_first(grants: [Grant]) -> Bool {
   }
 }
 
-pub fn Wallet.new(today: Date) -> Wallet { Wallet { today } }
+pub fn Wallet.new(today: Date) -> Wallet {
+  claim result.today == today and result.grants.is_empty() and result.allowances.is_empty()
+  claim result.granted == 0 and result.used == 0 and result.expired == 0 and result.excess == 0
+
+  Wallet { today }
+}
 
 // Of two grants that expire together, one whose units can roll over pays last, since they aren't
 // about to be lost. Next, the one with fewer features pays first, since the other may still be
