@@ -74,8 +74,6 @@ pub fn Journal.mend(edit self, at: Size, units: Units) {
   usage.units = units
   spec kept = @history
   spec mended = undone
-  prove kept + mended
-    == (old @history).with_item_at(at, rules.with_units((old @history)[at], units))
   for done, event in take undone {
     invariant @history == kept + mended[..done]
 

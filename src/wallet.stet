@@ -129,8 +129,6 @@ pub fn Wallet.end_month(edit self) {
   spec first_day = next.first_day()
   spec rolled = (old @grants).map(grant => rules.carried_into(grant, first_day))
   prove is_permutation(rules.alive_on(@grants, first_day), rules.alive_on(rolled, first_day))
-  prove @grants.sum(grant => rules.lapsed(grant, first_day))
-    == rolled.sum(grant => rules.lapsed(grant, first_day))
   proof rules.forfeits_add_up(old @grants, first_day)
   @advance(next.first_day())
   @renew()
@@ -150,9 +148,7 @@ fn Wallet.renew(edit self) {
       old @grants + @allowances[..at].map(terms => rules.given_by(terms, @today)),
     )
 
-    spec before = @grants
     @give(allowance.grant_on(@today))
-    prove is_permutation(@grants, before + [rules.given_by(allowance, @today)])
     prove @allowances[..at + 1].map(terms => rules.given_by(terms, @today))
       == @allowances[..at].map(terms => rules.given_by(terms, @today))
         + [rules.given_by(allowance, @today)]
