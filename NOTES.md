@@ -22,6 +22,9 @@
 5. After a correction, I hold and owe what I would have if the right number had been recorded.
 6. The difference that's reported is the first one, and the further usage that's reported really
    does give two different bills.
+7. A month end never costs me units that my rollover cap lets me keep.
+8. The search never changes the log's own holdings or bills.
+9. The meters are said to agree only if the holdings never differ, and no bill does, billed or due.
 
 ## Other rules
 - Of grants that expire on the same day, the new meter draws an allowance that can roll over last.

@@ -56,23 +56,48 @@ A million lines take about a minute. Each line costs more the more grants its cu
 correction takes about a second for each 100,000 of that customer's lines since the use.
 
 ## What's proved
-These hold in the new meter, for every input:
-- Units granted always equal units used, expired and remaining.
-- A grant pays only once every eligible grant that expires sooner is empty. It never pays for a
-  feature that it doesn't cover, or after its last day.
-- A use runs into excess only if every eligible grant is then empty.
-- Units paid by grants and excess units add up to the usage in the customer's history, also after a
-  correction. At each month end, the bills so far add up to the excess so far.
+These hold in the new meter, for every event that it's given (`Account.apply`), and again for each
+event that a correction replays. src/rules.stet has their exact terms.
+- An account starts empty. Units granted always equal units used, expired and remaining, and they do
+  on each statement too.
+- A grant or an allowance adds just the units, features and last day that it names. Units expire
+  only after their last day, or for being above a rollover cap.
+- A use is paid for only by grants that cover its feature and haven't expired. A grant pays only once
+  every eligible grant that expires sooner is empty.
+- A use runs into excess only if every eligible grant is then empty. Units paid by grants and excess
+  units add up to the corrected usage.
+- A month end keeps each allowance's unused units up to its cap, for one month and the same features.
+  It keeps all other units that haven't expired, gives each allowance afresh, and adds nothing else.
+- A correction changes the units of the use that it names, up or down, and nothing else in the
+  history. The customer then holds and owes just what that history gives when it's played from the
+  start, in which the correction's own line only moves the date on.
+- A bill has the month's own excess, and an adjustment that makes the bills so far add up to the
+  excess so far.
+
+And in comparing the meters:
+- Holdings count as different just if one meter's statement has a grant that the other's doesn't,
+  with the same units left.
+- A customer's outcome has a pair of bills for each of their month ends. It counts as agreeing just
+  if it has no difference in holdings, each pair is equal, and the same is due at the end.
+
+The proofs stop at the new meter's edge, and at a customer's outcome. They say nothing about the
+Python, or about a call that panics, as the new meter does at an event that's out of order.
 
 ## What's checked as it runs
 - Each statement from Python has to add up in the same way, or the run stops.
 - Suggested usage is run through copies of both meters, and reported only if their bills differ.
+- The new meter panics if a use's name is repeated, a correction names no use, a day goes back, or a
+  grant has already expired. The log refuses all of these first.
 
 ## What's only tested
-- Against a model that spends one unit at a time: the new meter's ties, renewals and rollover, that
-  each event reaches the right grants and uses, and that a correction gives what the right number
-  would have.
-- All of the Python meter, including that it differs only in its choice of grant.
-- Reading the log, finding the first difference, and writing the report.
+- Which of two grants that expire on the same day pays first. That, and the rest of the new meter,
+  is compared with a model that spends one unit at a time.
+- All of the Python meter: that it loses no unit, that a correction gives what the right number
+  would have, and that it differs from the new one only in its choice of grant.
+- That a copy of the Python meter shares nothing with it, so the search can't change the log's bills.
+- Reading the log, and that both meters can run every log that's accepted.
+- That both meters are fed each line, that the outcome has their own bills, and that the difference
+  in it is the first.
+- Writing the report, and the exit code.
 - That the search finds usage. It does for every difference in the tests' random logs, but that's no
   guarantee, and the report says when it finds none. What it finds isn't always the least that would do.
