@@ -114,3 +114,10 @@ test "the example's reports" with scenarios {
   expect run_on([log], "--all")
     == CommandResult { exit_code: 1, stdout: example_report_of_all.utf8_lossy() }
 }
+
+test "a log whose lines end in CR isn't taken for one long comment" with scenarios {
+  expect run_on([example.utf8_lossy().replace("\n", "\r")]) == CommandResult {
+    exit_code: 2,
+    stderr: "allowance: line 1: the comment has a line break that isn't LF or CR LF\n",
+  }
+}
