@@ -1,3 +1,5 @@
+import ./helpers { Step, events_from }
+
 fn read(texts: [Str]) -> EventLog {
   var log = EventLog()
   for text in texts { log.add_line(text) }
@@ -43,4 +45,38 @@ test "a name stands for one grant or one use of its customer" {
   expect refusal([pack, "2027-01-05 allowance a x 1"])
     == `this customer already has a grant named "x"`
   expect refusal([use, "2027-01-05 correct b x 2"]) == `this customer has no earlier use named "x"`
+}
+
+// Each of the ways in which Unicode ends a line.
+table Ending          | text: Str  | is_read: Bool {
+  lf                  | "\n"       | true
+  cr_lf               | "\r\n"     | true
+  cr_cr_lf            | "\r\r\n"   | true
+  cr                  | "\r"       | false
+  vertical_tab        | "\u{b}"    | false
+  form_feed           | "\u{c}"    | false
+  next_line           | "\u{85}"   | false
+  line_separator      | "\u{2028}" | false
+  paragraph_separator | "\u{2029}" | false
+}
+
+test "however a line ends, the next event is read or the log is refused" (
+  steps: List<Step>,
+  place: u8,
+  is_after_comment: Bool,
+  ending: Ending,
+) {
+  events = events_from([Step.use(1, :api)] + steps + [Step.use(1, :api)])
+  var text = "", odd_at = Int(place) % (events.size - 1)
+  for at, event in events {
+    text.add(lines.format("acme", event))
+    if at == odd_at and is_after_comment { text.add("\n# A note") }
+    text.add(if at == odd_at { ending.text } else { "\n" })
+  }
+
+  if ending.is_read {
+    expect read(text.lines()).customers["acme"].entries.map(entry => entry.event) == events
+  } else {
+    expect read(text.lines()) fails BadLine { .. }
+  }
 }
