@@ -35,6 +35,7 @@
 - A customer's grants need distinct names, and so do their uses. A name is one word.
 - Units are whole numbers from 0 to 2^63 - 1. Years run from 1 to 9999, and December 9999 can't be
   ended, so a difference that could only show on its bill isn't found.
+- Lines end in LF or CR LF. A comment with any other line break inside it is a bad line.
 - One bad line refuses the whole log, and nothing is reported.
 - Holdings are the units left in each grant. A correction can make bills differ while the holdings
   never do, and that counts as a difference too, even if the month hasn't been billed yet.

@@ -101,9 +101,20 @@ fn Words.customer_line(edit self, day: Date) -> Line {
   Line { customer, event: Event { day, action } }
 }
 
+fn is_line_break(char: Char) -> Bool { char is '\n'..='\r' | '\u{85}' | '\u{2028}' | '\u{2029}' }
+
 // Returns none for a blank line or a comment.
 pub fn parse(bytes: [u8]) -> Line? {
-  if bytes.trim().is_empty() or bytes.trim().starts_with("#") { return none }
+  if bytes.trim().is_empty() { return none }
+  if bytes.trim().starts_with("#") {
+    // The log is only split at LF, so an event after any other break would be skipped too.
+    if bytes.trim().utf8_lossy().chars.any(is_line_break) {
+      fail BadLine { reason: "the comment has a line break that isn't LF or CR LF" }
+    }
+
+    return none
+  }
+
   text = bytes.utf8() else fail BadLine { reason: "the line isn't UTF-8" }
   var words = Words { words: text.words().list() }
 

@@ -23,6 +23,10 @@ test "spacing is free, and features are a set" {
 
 test "blank lines and comments hold no event" { expect parse(each("", " \t", " # note")) is none }
 
+test "a comment may have tabs, and needn't be UTF-8" {
+  expect parse(concat(["#\tcaf", [0xe9, 0x85], " closed"])) is none
+}
+
 fn refusal(bytes: [u8]) -> Text {
   _ = parse(bytes) catch e { return e.reason }
   "accepted"
