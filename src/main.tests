@@ -121,3 +121,15 @@ test "a log whose lines end in CR isn't taken for one long comment" with scenari
     stderr: "allowance: line 1: the comment has a line break that isn't LF or CR LF\n",
   }
 }
+
+test "a no-break space after a feature doesn't make it another feature" with scenarios {
+  expect run_on([
+    "2027-01-01 allowance a base 100",
+    "2027-01-03 trial a welcome 50 until 2027-01-20 for search\u{a0}",
+    "2027-01-05 use a u 30 of search",
+  ])
+    == CommandResult {
+      exit_code: 2,
+      stderr: "allowance: line 2: the line has an invisible character, U+00A0\n",
+    }
+}
