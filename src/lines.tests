@@ -52,3 +52,30 @@ test "units are whole numbers that fit an Int" {
   units = each("-1", "1.5", "9223372036854775808", "99999999999999999999999")
   expect refusal("2027-01-01 correct a u {units}").starts_with("expected a whole number")
 }
+
+// Every blank character but ASCII's own. The two joiners are left out, since some scripts need
+// them.
+fn other_blanks() -> List<Char> {
+  var blanks = List<Char>()
+  for code in 0x80..0x10000 {
+    char = Char.of(u32(code)) else continue
+    if "{char}".is_blank() and char is not '\u{200c}' | '\u{200d}' { blanks.push(char) }
+  }
+
+  blanks
+}
+
+test "a blank that isn't ASCII is refused, wherever it is in a line" {
+  line =
+    each("2027-01-03 trial acme welcome 50 until 2027-01-20 for a,b", "2027-01-03 use a u 1 of f")
+  for blank in other_blanks() {
+    for at in 0..=line.size {
+      expect parse("{line[..at]}{blank}{line[at..]}") fails BadLine { .. }
+    }
+  }
+}
+
+test "a name may be in any script" {
+  name = each("客户", "café", "می\u{200c}شود", "👩\u{200d}💻")
+  expect parse("2027-01-03 use {name} u 1 of f")?.customer == name
+}
