@@ -33,6 +33,8 @@
 - Rollover keeps its allowance's name and features. It isn't counted as granted a second time.
 - Lines of the same day take effect in the order in which they're written.
 - A customer's grants need distinct names, and so do their uses. A name is one word.
+- Names are compared exactly, so `Search` isn't `search`. Outside a comment, a no-break, zero-width or
+  other space that isn't ASCII makes a bad line.
 - Units are whole numbers from 0 to 2^63 - 1. Years run from 1 to 9999, and December 9999 can't be
   ended, so a difference that could only show on its bill isn't found.
 - Lines end in LF or CR LF. A comment with any other line break inside it is a bad line.

@@ -103,6 +103,22 @@ fn Words.customer_line(edit self, day: Date) -> Line {
 
 fn is_line_break(char: Char) -> Bool { char is '\n'..='\r' | '\u{85}' | '\u{2028}' | '\u{2029}' }
 
+// In a name, one of these would make a new name that looks just like the one that was meant.
+fn is_invisible(char: Char) -> Bool {
+  char.is_space() or char is '\u{200b}' | '\u{2060}' | '\u{feff}'
+}
+
+// Names are compared, and printed in the report.
+fn check_chars(word: Str) {
+  for char in word.chars {
+    if char.is_unsafe_to_print() { fail BadLine { reason: "the line has a control character" } }
+    if is_invisible(char) {
+      code = Int(char).hex(4).upper_ascii()
+      fail BadLine { reason: "the line has an invisible character, U+{code}" }
+    }
+  }
+}
+
 // Returns none for a blank line or a comment.
 pub fn parse(bytes: [u8]) -> Line? {
   if bytes.trim().is_empty() { return none }
@@ -117,11 +133,7 @@ pub fn parse(bytes: [u8]) -> Line? {
 
   text = bytes.utf8() else fail BadLine { reason: "the line isn't UTF-8" }
   var words = Words { words: text.words().list() }
-
-  // Names are printed in the report.
-  if words.words.any(word => word.chars.any(char => char.is_unsafe_to_print())) {
-    fail BadLine { reason: "the line has a control character" }
-  }
+  for word in words.words { check_chars(word) }
 
   day = words.date()
   line = if words.skip("month-end") {
