@@ -33,7 +33,8 @@ The report ([in full](examples/two_months.out)) begins:
 
 With no file, it reads standard input. `--all` adds every customer's bills, closing holdings and
 totals. It exits with 0 if the meters agree, 1 if they differ, 2 for a bad log or command line, and
-3 if the old meter fails or the report can't be written.
+3 if a meter fails or crashes, or the report can't be written. It needs the folder main.foreign beside
+it, and exits with 2 without that.
 
 ## The log
     DATE allowance CUSTOMER NAME UNITS [rollover CAP] [for FEATURE,...]

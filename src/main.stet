@@ -4,8 +4,10 @@
 import cli
 import io
 import system
-import ./event_log { EventLog }
+import tasks { StopReport }
+import ./event_log { Customer, EventLog }
 import ./lines { BadLine }
+import ./meters { OldMeterFailed }
 import ./report
 import ./shadow { Outcome }
 
@@ -35,15 +37,21 @@ fn read_log(file: cli.FileOrDash?) -> EventLog {
   log
 }
 
+// It's isolated because a call to Python panics if its process dies.
+fn compare(name: Str, customer: Customer) -> Outcome {
+  tasks.isolated(() => shadow.run(customer)) catch e {
+    fail match e {
+      OldMeterFailed(failure) => unfinished("the old meter failed on {name}: {failure.reason}")
+      StopReport(stop) => unfinished("a meter crashed on {name}: {stop}")
+    }
+  }
+}
+
 // Returns whether the meters agree.
 fn run(options: Options) -> Bool {
   log = read_log(options.log)
   var outcomes = Map<Text, Outcome>()
-  for name, customer in log.customers {
-    outcomes[name] = shadow.run(customer) catch e {
-      fail unfinished("the old meter failed on {name}: {e.reason}")
-    }
-  }
+  for name, customer in log.customers { outcomes[name] = compare(name, customer) }
 
   io.write_stdout(report.write(outcomes, options.shows_all)) catch e {
     fail unfinished("the report is incomplete: {e}")

@@ -1,4 +1,5 @@
 // Runs one customer's part of a log through both meters, and notes where they part.
+import tasks
 import time { YearMonth }
 import ./event_log { Customer, Entry }
 import ./meters { Bills, Meters, Statements }
@@ -29,6 +30,7 @@ pub fn run(customer: Customer) -> Outcome {
   var meters = Meters.open(customer.entries[0].event.day)
   var difference: Difference? = none, months = List<BilledMonth>()
   for entry in customer.entries {
+    _ = tasks.yield_now()  // A development build warns of an isolated task that never does this.
     if meters.apply(entry.event) is some(bills) {
       months.push(BilledMonth { month: entry.event.day.year_month(), bills })
     }
