@@ -41,5 +41,6 @@
 - One bad line refuses the whole log, and nothing is reported.
 - Holdings are the units left in each grant. A correction can make bills differ while the holdings
   never do, and that counts as a difference too, even if the month hasn't been billed yet.
-- The search starts just after the first difference, and ignores the log's later events. It adds only
-  uses and month ends, and may use a feature named `other` to stand for one that no grant lists.
+- The search starts just after the first difference, and plays none of the log's later events. It
+  adds only uses and month ends. A use may be of any feature that the customer's lines name, even
+  later ones, or of `other`, which stands for a feature that none of them names.

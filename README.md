@@ -7,7 +7,7 @@ one. It feeds a log of grants, usage, corrections and month ends to two meters:
 
 For each customer, it reports the first line after which the two hold different units. Such a
 difference is usually hidden, since nobody has been charged yet. So it then finds further usage that
-would show it on a bill, and prints that as lines that you can put after that line of the log.
+would show it on a bill, and prints that as lines that you can put in place of the rest of the log.
 
 ## Running it
 It takes Python 3.11 or later to build.
