@@ -76,10 +76,10 @@ event that a correction replays. src/rules.stet has their exact terms.
   excess so far.
 
 And in comparing the meters:
-- Holdings count as different just if one meter's statement has a grant that the other's doesn't,
-  with the same units left.
+- A difference in holdings is noted only for two statements that really differ: one has a grant that
+  the other doesn't, with the same units left. That every difference gets noted is only tested.
 - A customer's outcome has a pair of bills for each of their month ends. It counts as agreeing just
-  if it has no difference in holdings, each pair is equal, and the same is due at the end.
+  if no difference in holdings was noted, each pair is equal, and the same is due at the end.
 
 The proofs stop at the new meter's edge, and at a customer's outcome. They say nothing about the
 Python, or about a call that panics, as the new meter does at an event that's out of order.
@@ -97,8 +97,8 @@ Python, or about a call that panics, as the new meter does at an event that's ou
   would have, and that it differs from the new one only in its choice of grant.
 - That a copy of the Python meter shares nothing with it, so the search can't change the log's bills.
 - Reading the log, and that both meters can run every log that's accepted.
-- That both meters are fed each line, that the outcome has their own bills, and that the difference
-  in it is the first.
-- Writing the report, and the exit code.
+- That both meters are fed each line, that the statements and bills compared are each meter's own,
+  and that the first difference is the one noted.
+- Writing the report, and the exit code, even if the old meter's process dies.
 - That the search finds usage. It does for every difference in the tests' random logs, but that's no
   guarantee, and the report says when it finds none. What it finds isn't always the least that would do.

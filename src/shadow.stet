@@ -13,7 +13,12 @@ pub data Outcome {
 }
 
 // The first entry after which the holdings differed, and what they were then.
-pub data Difference { entry: Entry, statements: Statements, witness: Witness? }
+pub type Difference {
+  pub readonly entry: Entry,
+  pub readonly statements: Statements,
+  pub readonly witness: Witness?,
+}
+  claim @statements.holdings_differ()
 
 pub data BilledMonth { month: YearMonth, bills: Bills }
 
