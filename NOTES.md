@@ -13,6 +13,12 @@
 4. **What did the old meter do?** The spec doesn't say. Here it goes by kind and ignores expiry:
    allowances, then rollover, then trials, then packs, and the oldest first within a kind. In all
    else the two meters are meant to agree.
+5. **Must the holdings be compared after each correction in a batch?** Here they are, so each one is
+   replayed by itself, and a busy customer's month-end batch takes minutes (README.md has times).
+   Replaying once for a run of corrections should take seconds, but would miss a difference that
+   comes and goes within the run, and couldn't name the line that caused one.
+6. **Should a log with no events be an error?** Here the meters "agree on 0 customers", with exit
+   code 0. So a script that only looks at the code passes if its export failed and piped in nothing.
 
 ## Rules that must always hold
 1. No unit is lost or invented: units granted always equal units used, expired and remaining.
@@ -44,3 +50,5 @@
 - The search starts just after the first difference, and plays none of the log's later events. It
   adds only uses and month ends. A use may be of any feature that the customer's lines name, even
   later ones, or of `other`, which stands for a feature that none of them names.
+- If a difference can't show until a distant expiry, the suggested lines have every month end till then.
+- The report's "anything" stands for a grant with no `for`. In a log, `for anything` names one feature.

@@ -53,8 +53,11 @@ it, and exits with 2 without that.
   and a change to a month that's been billed is an adjustment on the next bill.
 - A bill counts excess units, which are those that no grant paid for. There are no prices.
 
-A million lines take about a minute. Each line costs more the more grants its customer holds, and a
-correction takes about a second for each 100,000 of that customer's lines since the use.
+A million lines take about a minute, but two things can make a log far slower:
+- Each correction replays its customer's lines since the use. 500 corrections that are spread over
+  one customer's 50,000 uses take about 80 seconds.
+- Each line costs more the more grants its customer holds. Giving one customer 3,000 packs takes
+  about 17 seconds.
 
 ## What's proved
 These hold in the new meter, for every event that it's given (`Account.apply`), and again for each
