@@ -13,8 +13,33 @@ fn run_on(log: [Str], options: Str = "") -> CommandResult {
 }
 
 test "meters that agree exit with 0" with scenarios {
-  expect run_on([]) == CommandResult { stdout: "The meters agree on 0 customers.\n" }
   expect run_on(["2027-01-01 allowance a base 5", "2027-01-02 use a u 9 of api"])
+    == CommandResult { stdout: "The meters agree on 1 customer.\n" }
+}
+
+test "a log with no customers is refused" with scenarios {
+  log = each("", "# usage export for January\n\n", "2027-01-31 month-end\n2027-02-28 month-end\n")
+  options = each("", "--all")
+  refusal = CommandResult { exit_code: 2, stderr: "allowance: the log has no customers\n" }
+  scenarios.run(main, autostart: false, files: [("export.log", copy log)], () => {
+    expect run_command("{options} export.log") == refusal
+    expect run_command(options, input: log) == refusal
+  })
+}
+
+test "its bad line is reported instead, if it has one" with scenarios {
+  expect run_on(["# usage export", "2027-01-30 month-end"])
+    == CommandResult { exit_code: 2, stderr: "allowance: line 2: this month ends on 2027-01-31\n" }
+}
+
+test "any one customer's line is enough" with scenarios {
+  line = each(
+    "2027-02-05 use acme u1 0 of api",
+    "2027-02-05 allowance acme base 0",
+    "2027-02-05 trial acme welcome 0 until 2027-02-05",
+    "2027-02-05 pack acme extra 0 until 2027-02-05",
+  )
+  expect run_on(["2027-01-31 month-end", line])
     == CommandResult { stdout: "The meters agree on 1 customer.\n" }
 }
 
