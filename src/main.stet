@@ -39,6 +39,8 @@ fn read_log(file: cli.FileOrDash?) -> EventLog {
 
 // It's isolated because a call to Python panics if its process dies.
 fn compare(name: Str, customer: Customer) -> Outcome {
+  claim if succeeds { shadow.run returned _ }
+
   tasks.isolated(() => shadow.run(customer)) catch e {
     fail match e {
       OldMeterFailed(failure) => unfinished("the old meter failed on {name}: {failure.reason}")
@@ -49,6 +51,10 @@ fn compare(name: Str, customer: Customer) -> Outcome {
 
 // Returns whether the meters agree.
 fn run(options: Options) -> Bool {
+  // There's no verdict, printed or returned, unless a customer has been through both meters.
+  claim before io.write_stdout(_) { compare returned _ }
+  claim if succeeds { compare returned _ }
+
   log = read_log(options.log)
   var outcomes = Map<Text, Outcome>()
   for name, customer in log.customers { outcomes[name] = compare(name, customer) }
