@@ -17,8 +17,6 @@
    replayed by itself, and a busy customer's month-end batch takes minutes (README.md has times).
    Replaying once for a run of corrections should take seconds, but would miss a difference that
    comes and goes within the run, and couldn't name the line that caused one.
-6. **Should a log with no events be an error?** Here the meters "agree on 0 customers", with exit
-   code 0. So a script that only looks at the code passes if its export failed and piped in nothing.
 
 ## Rules that must always hold
 1. No unit is lost or invented: units granted always equal units used, expired and remaining.
@@ -31,6 +29,7 @@
 7. A month end never costs me units that my rollover cap lets me keep.
 8. The search never changes the log's own holdings or bills.
 9. The meters are said to agree only if the holdings never differ, and no bill does, billed or due.
+10. The meters are never said to agree unless at least one customer was compared.
 
 ## Other rules
 - Of grants that expire on the same day, the new meter draws an allowance that can roll over last.
@@ -45,6 +44,8 @@
   ended, so a difference that could only show on its bill isn't found.
 - Lines end in LF or CR LF. A comment with any other line break inside it is a bad line.
 - One bad line refuses the whole log, and nothing is reported.
+- A log in which no line names a customer is refused. If it has a bad line, that's reported instead.
+  Any one customer's line is enough, even a use of 0 units.
 - Holdings are the units left in each grant. A correction can make bills differ while the holdings
   never do, and that counts as a difference too, even if the month hasn't been billed yet.
 - The search starts just after the first difference, and plays none of the log's later events. It

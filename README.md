@@ -46,6 +46,7 @@ it, and exits with 2 without that.
 
 - Lines go in date order, and each month is ended on its last day before the next begins. Blank
   lines, and those that start with `#`, are skipped.
+- Some line has to name a customer. A log with none is refused, with exit code 2.
 - An allowance is given at once, and again each month. At a month end, up to CAP of its unused
   units roll over for one more month.
 - A grant pays through its `until` day, and for any feature unless it says `for`.
@@ -83,9 +84,11 @@ And in comparing the meters:
   the other doesn't, with the same units left. That every difference gets noted is only tested.
 - A customer's outcome has a pair of bills for each of their month ends. It counts as agreeing just
   if no difference in holdings was noted, each pair is equal, and the same is due at the end.
+- No report is written, and no verdict given, unless at least one customer has been compared.
 
-The proofs stop at the new meter's edge, and at a customer's outcome. They say nothing about the
-Python, or about a call that panics, as the new meter does at an event that's out of order.
+Otherwise the proofs stop at the new meter's edge, and at a customer's outcome. They say nothing
+about the Python, or about a call that panics, as the new meter does at an event that's out of
+order.
 
 ## What's checked as it runs
 - Each statement from Python has to add up in the same way, or the run stops.

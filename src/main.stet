@@ -34,6 +34,7 @@ fn read_log(file: cli.FileOrDash?) -> EventLog {
     }
   }
 
+  if log.customers.is_empty() { fail bad_input("the log has no customers") }
   log
 }
 
