@@ -1,0 +1,60 @@
+#!/usr/bin/env python3
+"""Runs the built program, $PROGRAM, on large batches of corrections, and checks its bills and speed."""
+import os
+import re
+import subprocess
+import time
+
+FEATURES = ["api", "search", "export"]
+
+# A correction may cost as much as one ordinary line, for each this many lines since its use.
+# Where 50,000 uses take 1.3 s, that allows 12 s with 500 of them corrected.
+LINES_REPLAYED_PER_LINE = 30
+
+
+def month_end_batch(uses, corrections):
+    return [
+        f"2027-01-01 allowance acme base {uses}",
+        f"2027-01-01 pack acme extra {uses // 2} until 2027-06-30 for search",
+        *(f"2027-01-{1 + n * 30 // uses:02} use acme u{n} 3 of {FEATURES[n % 3]}" for n in range(uses)),
+        *(f"2027-01-31 correct acme u{n * uses // corrections} 2" for n in range(corrections)),
+        "2027-01-31 month-end",
+    ]
+
+
+def run(lines):
+    """Returns the full report, and the seconds that it took."""
+    started = time.monotonic()
+    done = subprocess.run([os.environ["PROGRAM"], "--all"], input="\n".join(lines), capture_output=True, text=True)
+    assert done.returncode == int("The meters differ" in done.stdout) and not done.stderr, done
+    return done.stdout, time.monotonic() - started
+
+
+def allowed_seconds(lines):
+    """Times an ordinary log, so that the limit follows the machine's speed and its present load."""
+    ordinary = month_end_batch(50_000, 0)
+    _, seconds = run(ordinary)
+    used_at, replayed = {}, 0
+    for at, words in enumerate(map(str.split, lines)):
+        if words[1] == "use":
+            used_at[words[3]] = at
+        elif words[1] == "correct":
+            replayed += at - used_at[words[3]]
+    return seconds / len(ordinary) * (len(lines) + replayed / LINES_REPLAYED_PER_LINE)
+
+
+def run_in_time(title, lines):
+    """Returns the report. The best of three times counts, since other scripts share the machine."""
+    for _ in range(3):
+        allowed = allowed_seconds(lines)
+        report, seconds = run(lines)
+        print(f"{title}: {seconds:.1f} s of {allowed:.1f} s allowed")
+        if seconds <= allowed:
+            return report
+    raise AssertionError(f"{title}: too slow")
+
+
+for uses, corrections, bill in [(3000, 3000, 2000), (50_000, 500, 74_500)]:
+    report = run_in_time(f"{corrections} of {uses} uses", month_end_batch(uses, corrections))
+    assert re.search(rf"2027-01 +{bill} +{bill}\n", report), report
+    assert report.endswith("The meters agree on 1 customer.\n"), report
