@@ -1,9 +1,11 @@
 #!/usr/bin/env python3
 """Runs the built program, $PROGRAM, on large batches of corrections, and checks its bills and speed."""
 import os
+import random
 import re
 import subprocess
 import time
+from datetime import date, timedelta
 
 FEATURES = ["api", "search", "export"]
 
@@ -20,6 +22,33 @@ def month_end_batch(uses, corrections):
         *(f"2027-01-31 correct acme u{n * uses // corrections} 2" for n in range(corrections)),
         "2027-01-31 month-end",
     ]
+
+
+def random_batch(seed, order):
+    """Returns a busy customer's log that ends in a batch, and that log as it should have been recorded."""
+    rng, uses = random.Random(seed), 8000
+    days = [date(2027, 1, 1) + timedelta(days=n) for n in range(rng.choice([30, 58, 89]))]
+    corrected = {n: rng.randrange(9) for n in order(rng.sample(range(uses), 500))}
+    grants = dict(zip(rng.sample(range(uses), 4), ["allowance", "trial", "pack", "pack"]))
+    recorded, right, today = [], [], days[0]
+    for n in range(uses):
+        lines, day = [], days[n * len(days) // uses]
+        if day.month != today.month:
+            lines.append(f"{today} month-end")
+        today = day
+        if n in grants:
+            terms = f"rollover {uses // 4}" if grants[n] == "allowance" else f"until {rng.choice(days[days.index(day):])}"
+            scope = rng.choice(["", f" for {rng.choice(FEATURES)}"])
+            lines.append(f"{day} {grants[n]} acme g{n} {rng.randrange(uses)} {terms}{scope}")
+        units, feature = rng.randrange(9), rng.choice(FEATURES)
+        recorded += [*lines, f"{day} use acme u{n} {units} of {feature}"]
+        right += [*lines, f"{day} use acme u{n} {corrected.get(n, units)} of {feature}"]
+    return recorded + [f"{today} correct acme u{n} {units}" for n, units in corrected.items()], right
+
+
+def closing_books(report):
+    """Returns the part of a full report that has each meter's last holdings and totals."""
+    return re.search(r"this customer's last:\n(.*)\nThe meters", report, re.S)[1]
 
 
 def run(lines):
@@ -58,3 +87,8 @@ for uses, corrections, bill in [(3000, 3000, 2000), (50_000, 500, 74_500)]:
     report = run_in_time(f"{corrections} of {uses} uses", month_end_batch(uses, corrections))
     assert re.search(rf"2027-01 +{bill} +{bill}\n", report), report
     assert report.endswith("The meters agree on 1 customer.\n"), report
+
+ORDERS = {"oldest first": sorted, "newest first": lambda uses: sorted(uses, reverse=True), "in no order": list}
+for seed, (title, order) in enumerate(list(ORDERS.items()) * 2):
+    recorded, right = random_batch(seed, order)
+    assert closing_books(run_in_time(f"seed {seed}, {title}", recorded)) == closing_books(run(right)[0]), seed
