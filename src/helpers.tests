@@ -69,6 +69,29 @@ pub fn many_steps(seed: u64) -> List<Step> {
   steps
 }
 
+// These are mostly small uses, so that grants last for pages of the old meter's journal, and then
+// run out or expire in the middle of one. A batch of corrections comes last.
+pub fn quiet_steps(seed: u64) -> List<Step> {
+  var rng = random.new(seed), steps = List<Step>()
+  for number in 0..200 {
+    scope = Scope { api: rng.below(3) == 0, export: rng.below(3) == 0, search: rng.below(3) == 0 }
+    life = Lifetime.all[rng.below(Lifetime.all.size)]
+    feature = Feature.all[rng.below(Feature.all.size)]
+    steps.push(match if number < 4 { number } else { rng.below(400) } {
+      0 => :subscribe(12, scope, rng.below(13))
+      1..=3 => :pack(12, scope, life)
+      4..=5 => :end_month
+      6..=11 => :wait_ten_days
+      12..=17 => :correct(u8(rng.below(256)), rng.below(13))
+      18..=99 => :use(1, feature)
+      else => :use(0, feature)
+    })
+  }
+
+  for _ in 0..6 { steps.push(:correct(u8(rng.below(256)), rng.below(13))) }
+  steps
+}
+
 // Returns valid events, which start on 2027-01-01.
 pub fn events_from(steps: [Step]) -> List<Event> {
   var events = List<Event>(), uses = List<Text>(), day = date("2027-01-01")

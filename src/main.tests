@@ -107,6 +107,75 @@ test "the report says when no usage is needed, and when none was found" with sce
   expect result.exit_code == 1 and result.stdout.contains("No further usage was found")
 }
 
+test "a difference that comes and goes within a batch is reported at its own line" with scenarios {
+  stdout = """
+    acme: the holdings first differ after line 6.
+        2027-01-10 correct acme u1 30
+
+      grant    kind       pays for  last day    old  new
+      welcome  trial      search    2027-01-20   50   20  *
+      base     allowance  anything  2027-01-31   50   80  *
+
+      This would show on a bill if the log went on from line 6 with:
+        2027-01-10 use acme probe-1 80 of api
+        2027-01-31 month-end
+      The bill would then be, in excess units:
+        month    old  new
+        2027-01   30    0
+
+      No bill in the log differs.
+
+    The meters differ on 1 of 1 customer.
+
+    """
+  expect run_on([
+    "2027-01-01 allowance acme base 100",
+    "2027-01-03 trial acme welcome 50 until 2027-01-20 for search",
+    "2027-01-05 use acme u1 0 of search",
+    "2027-01-06 use acme u2 10 of api",
+    "2027-01-10 correct acme u2 20",
+    "2027-01-10 correct acme u1 30",
+    "2027-01-10 correct acme u1 0",
+    "2027-01-31 month-end",
+  ]) == CommandResult { exit_code: 1, stdout }
+}
+
+test "a month-end batch corrects every use" with scenarios {
+  var log: List<Text> = [
+    "2027-01-01 allowance acme base 150",
+    "2027-01-01 pack acme extra 75 until 2027-06-30 for search",
+  ]
+  for n in 0..150 {
+    feature = ["api", "search", "export"][n % 3]
+    log.push("2027-01-{(1 + n / 5).zero_pad(2)} use acme u{n + 1} 3 of {feature}")
+  }
+
+  for n in 0..150 { log.push("2027-01-31 correct acme u{n + 1} 2") }
+  log.push("2027-01-31 month-end")
+
+  stdout = """
+    acme: the holdings never differ.
+
+      The log's bills, in excess units:
+        month           old  new
+        2027-01         100  100
+        not billed yet    0    0
+
+      After line 303, this customer's last:
+        grant  kind       pays for  last day    old  new
+        base   allowance  anything  2027-02-28  150  150
+        extra  pack       search    2027-06-30   25   25
+
+        meter  granted  used  expired  remaining
+        old        375   200        0        175
+        new        375   200        0        175
+
+    The meters agree on 1 customer.
+
+    """
+  expect run_on([log.join("\n")], "--all") == CommandResult { stdout }
+}
+
 test "a bad line is named, and nothing is reported" with scenarios {
   expect run_on(["# A note", "2027-01-02 correct a u 9"]) == CommandResult {
     exit_code: 2,

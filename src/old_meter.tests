@@ -1,7 +1,8 @@
 // These tests call the real Python.
 import ./account { Account }
+import ./events { Usage }
 import ./grants { Total }
-import ./helpers { Scope, Step, date, events_from, events_in, many_steps }
+import ./helpers { Scope, Step, date, events_from, events_in, many_steps, quiet_steps }
 
 test "the old meter draws by kind and then by age, whatever expires first" {
   var meter = OldAccount.open()
@@ -92,13 +93,35 @@ test "after corrections, the old meter has what the right numbers would have giv
   expect held_and_owed(events) == held_and_owed(recorded_rightly(events))
 }
 
+test "it has after each correction of a long, quiet history too" (seed: u64) {
+  events = events_from(quiet_steps(seed))
+  var meter = OldAccount.open(), billed: Total = 0
+  for at, event in events {
+    if meter.apply(event) is some(bill) { billed += bill.excess + bill.adjustment }
+    if event.action is not :correct(_) { continue }
+
+    var statement = meter.statement()
+    statement.due.adjustment += billed
+    same_day = Event { ..event, action: :use(Usage { name: "last", feature: "api", units: 0 }) }
+    expect statement == held_and_owed(recorded_rightly(events[..at + 1]) + [same_day])
+  }
+}
+
 // Stet can't see into Python's objects, so only a test can show that a copy shares none of them.
 // The two futures give the same names to different uses, and both correct the past that they share.
 test "a meter and its fork each act as if the other weren't there" (seed: u64) {
   past = many_steps(seed)[..each(5, 70)]
+  expect_apart(past, many_steps(seed +% 1)[..100], many_steps(seed +% 2)[..100])
+}
+
+test "they do in a quiet history too" (seed: u64) {
+  expect_apart(quiet_steps(seed), quiet_steps(seed +% 1)[160..], quiet_steps(seed +% 2)[160..])
+}
+
+fn expect_apart(past: [Step], our_future: [Step], their_future: [Step]) {
   shared_count = events_from(past).size
-  ours = events_from(past + many_steps(seed +% 1)[..100])
-  theirs = events_from(past + many_steps(seed +% 2)[..100])
+  ours = events_from(past + our_future)
+  theirs = events_from(past + their_future)
   var meter = fed(ours[..shared_count]), fork = meter.fork()
   var meter_alone = fed(ours[..shared_count]), fork_alone = fed(ours[..shared_count])
   for at in shared_count..max(ours.size, theirs.size) {
