@@ -29,13 +29,24 @@ class Books:
         self.granted = self.used = self.expired = self.excess = self.earlier_excess = 0
 
     def copy(self):
-        other = copy.copy(self)
+        other = Books()
         other.grants, other.plans = list(self.grants), list(self.plans)
+        other.granted, other.used, other.expired = self.granted, self.used, self.expired
+        other.excess, other.earlier_excess = self.excess, self.earlier_excess
         return other
 
+    def post(self, day, method, arguments):
+        self.expire(day)
+        method(self, day, *arguments)
+
     def expire(self, day):
-        self.expired += sum(grant.left for grant in self.grants if grant.last_day < day)
-        self.grants = [grant for grant in self.grants if grant.last_day >= day and grant.left]
+        kept = []
+        for grant in self.grants:
+            if grant.last_day < day:
+                self.expired += grant.left
+            elif grant.left:
+                kept.append(grant)
+        self.grants = kept
 
     def add_grant(self, _day, grant):
         self.granted += grant.left
@@ -54,10 +65,25 @@ class Books:
         for index, grant in enumerate(self.grants):
             if units and (not grant.features or feature in grant.features):
                 drawn = min(units, grant.left)
-                self.grants[index] = grant._replace(left=grant.left - drawn)
+                # _replace would be a good deal slower.
+                self.grants[index] = Grant(
+                    grant.name, grant.kind, grant.features, grant.last_day, grant.left - drawn, grant.rollover_cap
+                )
                 self.used += drawn
                 units -= drawn
         self.excess += units
+
+    def after_drawing(self, last_day, usage):
+        """Returns new books for after a run of uses, given only each feature's total units.
+
+        While no grant runs out or expires, each feature keeps the same payer, so the uses' order
+        and days don't matter. Otherwise they may, and this returns None.
+        """
+        after = self.copy()
+        for feature, units in usage.items():
+            after.draw(last_day, feature, units)
+        after.expire(last_day)
+        return after if len(after.grants) == len(self.grants) else None
 
     def close_month(self, day):
         first_day = end_of_month(day) + timedelta(days=1)
@@ -72,6 +98,18 @@ class Books:
             self.renew(first_day, plan)
 
 
+def usage_in(entries):
+    """Returns each feature's total units, or None if an entry gives a grant or ends a month."""
+    usage = {}
+    for _, method, arguments in entries:
+        if method is Books.draw:
+            feature, units = arguments
+            usage[feature] = usage.get(feature, 0) + units
+        elif method is not Books.expire:
+            return None
+    return usage
+
+
 class Meter:
     """One customer's account. Calls have to come in the order of their days."""
 
@@ -79,6 +117,7 @@ class Meter:
         self.books = Books()
         self.journal = []  # Each entry is a day, the method of Books to call, and its arguments.
         self.page_openings = []  # A copy of the books from the top of each page of the journal.
+        self.page_usage = {}  # What usage_in gave for a page, until that page next changes.
         self.usage_entries = {}
         self.billed = 0
 
@@ -87,6 +126,7 @@ class Meter:
         other.books = self.books.copy()
         other.journal = list(self.journal)
         other.page_openings = list(self.page_openings)
+        other.page_usage = dict(self.page_usage)
         other.usage_entries = dict(self.usage_entries)
         return other
 
@@ -101,17 +141,18 @@ class Meter:
         self._record(day, Books.draw, feature, units)
 
     def correct_usage(self, day, name, units):
-        """Mends the journal, and posts it again from the top of that page."""
+        """Mends the journal, and works out the books again from the top of that page."""
         index = self.usage_entries[name]
         used_on, method, (feature, _) = self.journal[index]
         self.journal[index] = (used_on, method, (feature, units))
 
-        page = index // ENTRIES_PER_PAGE
-        undone = self.journal[page * ENTRIES_PER_PAGE :]
-        self.books = self.page_openings[page].copy()
-        del self.journal[page * ENTRIES_PER_PAGE :], self.page_openings[page:]
-        for posted_on, method, arguments in undone:
-            self._record(posted_on, method, *arguments)
+        mended_page = index // ENTRIES_PER_PAGE
+        self.page_usage.pop(mended_page, None)
+        books = self.page_openings[mended_page]
+        for page in range(mended_page, len(self.page_openings)):
+            self.page_openings[page] = books
+            books = self._closing_books(page)
+        self.books = books
         self._record(day, Books.expire)
 
     def close_month(self, day):
@@ -127,6 +168,21 @@ class Meter:
     def _record(self, day, method, *arguments):
         if len(self.journal) % ENTRIES_PER_PAGE == 0:
             self.page_openings.append(self.books.copy())
+        self.page_usage.pop(len(self.page_openings) - 1, None)
         self.journal.append((day, method, arguments))
-        self.books.expire(day)
-        method(self.books, day, *arguments)
+        self.books.post(day, method, arguments)
+
+    def _closing_books(self, page):
+        """Returns new books for the foot of a page, from its totals if they're enough."""
+        opening = self.page_openings[page]
+        entries = self.journal[page * ENTRIES_PER_PAGE : (page + 1) * ENTRIES_PER_PAGE]
+        if page not in self.page_usage:
+            self.page_usage[page] = usage_in(entries)
+        usage, (last_day, _, _) = self.page_usage[page], entries[-1]
+        if usage is not None and (books := opening.after_drawing(last_day, usage)):
+            return books
+
+        books = opening.copy()
+        for entry in entries:
+            books.post(*entry)
+        return books
