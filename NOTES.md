@@ -1,29 +1,12 @@
 # Notes
 
-## Open questions about the spec
-1. **Does a pack pay for excess use that came before it?** Here it doesn't. A grant is eligible for
-   a use if it was given before that use, hasn't expired, and covers its feature. So a bill can
-   charge for excess use on the 5th while a pack that was bought on the 10th is still full.
-2. **When does an allowance that rolls over expire?** Here, at the end of its own month. So it pays
-   before a pack that ends in the middle of the next month, though its rollover would have outlasted
-   that pack.
-3. **Should "soonest first" give way to spare a customer a charge?** Here it never does. A grant for
-   any feature that expires soon pays before a search-only grant that expires later, even if other
-   features then run into excess. So the new meter's bill is sometimes the higher one.
-4. **What did the old meter do?** The spec doesn't say. Here it goes by kind and ignores expiry:
-   allowances, then rollover, then trials, then packs, and the oldest first within a kind. In all
-   else the two meters are meant to agree.
-5. **Must the holdings be compared after each correction in a batch?** Here they are, so each one is
-   replayed by itself, and a busy customer's month-end batch takes minutes (README.md has times).
-   Replaying once for a run of corrections should take seconds, but would miss a difference that
-   comes and goes within the run, and couldn't name the line that caused one.
-
 ## Rules that must always hold
 1. No unit is lost or invented: units granted always equal units used, expired and remaining.
 2. Among my eligible grants, the one that expires soonest pays first. (The new meter only.)
 3. I'm never charged for excess use while an eligible grant still has units left.
 4. Each unit that I use is paid for once, by one eligible grant or on one bill.
-5. After a correction, I hold and owe what I would have if the right number had been recorded.
+5. After every correction, in both meters, I hold and owe exactly what I would have if the right
+   number had been recorded, however long my history or the batch.
 6. The difference that's reported is the first one, and the further usage that's reported really
    does give two different bills.
 7. A month end never costs me units that my rollover cap lets me keep.
@@ -32,6 +15,14 @@
 10. The meters are never said to agree unless at least one customer was compared.
 
 ## Other rules
+- A grant never pays for a use that came before it, even in the same month. It's eligible for a use
+  if it was given before that use, hasn't expired, and covers its feature.
+- An allowance that can roll over counts as expiring at the end of its own month.
+- Soonest first never gives way to spare a customer a charge.
+- The old meter goes by kind and ignores expiry: allowances, then rollover, then trials, then packs,
+  and the oldest first within a kind. In all else the two meters are meant to agree.
+- The holdings are compared after each correction, so a difference that comes and goes within a
+  batch is reported at its own line.
 - Of grants that expire on the same day, the new meter draws an allowance that can roll over last.
   Otherwise it takes the one with the fewest features, then goes by the old meter's order.
 - An allowance that starts mid-month is given in full. It can't be changed or canceled.

@@ -9,6 +9,18 @@ For each customer, it reports the first line after which the two hold different 
 difference is usually hidden, since nobody has been charged yet. So it then finds further usage that
 would show it on a bill, and prints that as lines that you can put in place of the rest of the log.
 
+## Before you switch
+A billing team should expect these, which are all intended:
+- **A bill can charge for excess beside a full pack that was bought later.** A grant never pays for
+  a use that came before it, even in the same month. Excess on the 5th is billed, though a pack that
+  was bought on the 10th is untouched.
+- **The new meter's bill isn't always the lowest possible.** An allowance that can roll over counts
+  as expiring at the end of its own month. So it pays before a pack that ends in the middle of the
+  next month, and that pack may then expire unused, where the rollover would have lasted longer.
+- **The new meter's bill can be higher than the old meter's.** Soonest first never gives way to spare
+  a customer a charge. A trial for any feature pays for searches before a search-only allowance that
+  expires later, even if other features then run into excess.
+
 ## Running it
 It takes Python 3.11 or later to build.
 

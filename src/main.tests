@@ -176,6 +176,67 @@ test "a month-end batch corrects every use" with scenarios {
   expect run_on([log.join("\n")], "--all") == CommandResult { stdout }
 }
 
+test "a pack doesn't pay for excess use that came before it" with scenarios {
+  stdout = """
+    acme: the holdings never differ.
+
+      The log's bills, in excess units:
+        month           old  new
+        2027-01          10   10
+        not billed yet    0    0
+
+      After line 4, this customer's last:
+        grant  kind       pays for  last day    old  new
+        base   allowance  anything  2027-02-28  100  100
+        extra  pack       anything  2027-06-30   50   50
+
+        meter  granted  used  expired  remaining
+        old        250   100        0        150
+        new        250   100        0        150
+
+    The meters agree on 1 customer.
+
+    """
+  log = [
+    "2027-01-01 allowance acme base 100",
+    "2027-01-05 use acme u1 110 of api",
+    "2027-01-10 pack acme extra 50 until 2027-06-30",
+    "2027-01-31 month-end",
+  ]
+  expect run_on(log, "--all") == CommandResult { stdout }
+}
+
+// Had the pack paid in January, the rollover would have paid in February.
+test "an allowance that can roll over pays before a pack that ends next month" with scenarios {
+  log = [
+    "2027-01-01 allowance a base 10 rollover 10",
+    "2027-01-01 pack a extra 10 until 2027-02-15",
+    "2027-01-05 use a one 10 of api",
+    "2027-01-31 month-end",
+    "2027-02-20 use a two 20 of api",
+    "2027-02-28 month-end",
+  ]
+  expect run_on(log, "--all").stdout.contains("    2027-02          10   10\n")
+}
+
+test "the soonest grant pays even if that makes the new meter's bill the higher" with scenarios {
+  result = run_on([
+    "2027-01-01 allowance a base 10 for search",
+    "2027-01-01 trial a welcome 10 until 2027-01-20",
+    "2027-01-05 use a one 10 of search",
+    "2027-01-06 use a two 10 of api",
+    "2027-01-31 month-end",
+  ])
+  expect result.exit_code == 1 and result.stdout.ends_with("""
+      The log's bills that differ, in excess units:
+        month    old  new
+        2027-01    0   10
+
+    The meters differ on 1 of 1 customer.
+
+    """)
+}
+
 test "a bad line is named, and nothing is reported" with scenarios {
   expect run_on(["# A note", "2027-01-02 correct a u 9"]) == CommandResult {
     exit_code: 2,
