@@ -66,11 +66,23 @@ it, and exits with 2 without that.
   and a change to a month that's been billed is an adjustment on the next bill.
 - A bill counts excess units, which are those that no grant paid for. There are no prices.
 
-A million lines take about a minute, but two things can make a log far slower:
-- Each correction replays its customer's lines since the use. 500 corrections that are spread over
-  one customer's 50,000 uses take about 80 seconds.
-- Each line costs more the more grants its customer holds. Giving one customer 3,000 packs takes
-  about 17 seconds.
+## How long it takes
+A million lines take up to about a minute, but two things can make a log slower.
+
+Each correction replays its customer's lines since the use, and the holdings are compared after each
+one. So a batch's time grows with its uses times its corrections. These are for one customer's month,
+with the corrections spread evenly over it, on a four-core machine:
+
+| Uses | Corrections | Time | With no corrections |
+|-|-|-|-|
+| 3,000 | 3,000 | 2.5 s | 0.1 s |
+| 50,000 | 500 | 4.6 s | 1.1 s |
+
+A batch takes longer if grants are given, run out or expire every few dozen uses, or if the uses are
+of dozens of features, since the old meter can then replay fewer of them together.
+
+Each line also costs more the more grants its customer holds. Giving one customer 3,000 packs takes
+about 15 seconds.
 
 ## What's proved
 These hold in the new meter, for every event that it's given (`Account.apply`), and again for each
@@ -113,6 +125,7 @@ order.
   is compared with a model that spends one unit at a time.
 - All of the Python meter: that it loses no unit, that a correction gives what the right number
   would have, and that it differs from the new one only in its choice of grant.
+- That a large batch of corrections is done in good time (test/batches.py).
 - That a copy of the Python meter shares nothing with it, so the search can't change the log's bills.
 - Reading the log, and that both meters can run every log that's accepted.
 - That both meters are fed each line, that the statements and bills compared are each meter's own,
