@@ -13,6 +13,11 @@
 8. The search never changes the log's own holdings or bills.
 9. The meters are said to agree only if the holdings never differ, and no bill does, billed or due.
 10. The meters are never said to agree unless at least one customer was compared.
+11. Each unit of a pack that I bought is used, expired, remaining or refunded, and only one of these.
+12. The refunds on my bills, issued and due, add up to just what I'd have been refunded if every use
+    had been recorded rightly.
+13. In any month, an allowance gives me exactly the largest UNITS that was in force for it in that
+    month, however often I change it, and nothing after the month in which I cancel it.
 
 ## Other rules
 - A grant never pays for a use that came before it, even in the same month. It's eligible for a use
@@ -25,7 +30,15 @@
   batch is reported at its own line.
 - Of grants that expire on the same day, the new meter draws an allowance that can roll over last.
   Otherwise it takes the one with the fewest features, then goes by the old meter's order.
-- An allowance that starts mid-month is given in full. It can't be changed or canceled.
+- An allowance that starts mid-month is given in full.
+- The units that a change adds pay only for later uses, like a new grant's.
+- A month begins with the UNITS that the last one ended with, so a cut on the 1st only shows in the
+  next month.
+- A change can't say `for`. An allowance keeps its features and its age in both meters' paying orders,
+  even if it had run out, or is canceled. Its latest cap decides whether it can roll over.
+- An allowance that's changed to 0 units isn't canceled, and can be raised again.
+- A trial can be canceled, and a pack refunded, even if it's used up or expired, but only once.
+- Refunded units come off the units granted, and are never set against excess.
 - Rollover keeps its allowance's name and features. It isn't counted as granted a second time.
 - Lines of the same day take effect in the order in which they're written.
 - A customer's grants need distinct names, and so do their uses. A name is one word.
@@ -38,9 +51,11 @@
 - A log in which no line names a customer is refused. If it has a bad line, that's reported instead.
   Any one customer's line is enough, even a use of 0 units.
 - Holdings are the units left in each grant. A correction can make bills differ while the holdings
-  never do, and that counts as a difference too, even if the month hasn't been billed yet.
+  never do, and that counts as a difference too, even if the month hasn't been billed yet, or only
+  the units refunded differ.
 - The search starts just after the first difference, and plays none of the log's later events. It
-  adds only uses and month ends. A use may be of any feature that the customer's lines name, even
-  later ones, or of `other`, which stands for a feature that none of them names.
+  adds only uses and month ends, under the terms in force at that line. A use may be of any feature
+  that the customer's lines name, even later ones, or of `other`, which stands for a feature that
+  none of them names.
 - If a difference can't show until a distant expiry, the suggested lines have every month end till then.
 - The report's "anything" stands for a grant with no `for`. In a log, `for anything` names one feature.
