@@ -13,7 +13,7 @@ ENTRIES_PER_PAGE = 32
 # A grant with no features pays for any.
 Grant = namedtuple("Grant", "name kind features last_day left rollover_cap")
 Plan = namedtuple("Plan", "name units features rollover_cap")
-Bill = namedtuple("Bill", "excess adjustment")
+Bill = namedtuple("Bill", "excess adjustment refunded")
 
 
 def end_of_month(day):
@@ -26,13 +26,13 @@ class Books:
     def __init__(self):
         self.grants = []  # In the order in which they pay.
         self.plans = []
-        self.granted = self.used = self.expired = self.excess = self.earlier_excess = 0
+        self.granted = self.used = self.expired = self.refunded = self.excess = self.earlier_excess = 0
 
     def copy(self):
         other = Books()
         other.grants, other.plans = list(self.grants), list(self.plans)
         other.granted, other.used, other.expired = self.granted, self.used, self.expired
-        other.excess, other.earlier_excess = self.excess, self.earlier_excess
+        other.refunded, other.excess, other.earlier_excess = self.refunded, self.excess, self.earlier_excess
         return other
 
     def post(self, day, method, arguments):
@@ -60,6 +60,18 @@ class Books:
     def renew(self, day, plan):
         last_day = end_of_month(day)
         self.add_grant(day, Grant(plan.name, "allowance", plan.features, last_day, plan.units, plan.rollover_cap))
+
+    def refund_pack(self, _day, name):
+        left = self.withdraw(name, "pack")
+        self.granted -= left
+        self.refunded += left
+
+    def withdraw(self, name, kind):
+        """Removes a grant if it's held, and returns the units that it had left."""
+        for index, grant in enumerate(self.grants):
+            if grant.name == name and grant.kind == kind:
+                return self.grants.pop(index).left
+        return 0
 
     def draw(self, _day, feature, units):
         for index, grant in enumerate(self.grants):
@@ -99,7 +111,7 @@ class Books:
 
 
 def usage_in(entries):
-    """Returns each feature's total units, or None if an entry gives a grant or ends a month."""
+    """Returns each feature's total units, or None unless every entry is a use or a correction."""
     usage = {}
     for _, method, arguments in entries:
         if method is Books.draw:
@@ -119,7 +131,7 @@ class Meter:
         self.page_openings = []  # A copy of the books from the top of each page of the journal.
         self.page_usage = {}  # What usage_in gave for a page, until that page next changes.
         self.usage_entries = {}
-        self.billed = 0
+        self.billed = self.credited = 0  # The excess units and the refunded units on the bills so far.
 
     def copy(self):
         other = copy.copy(self)
@@ -135,6 +147,9 @@ class Meter:
 
     def add_grant(self, day, grant):
         self._record(day, Books.add_grant, grant)
+
+    def refund_pack(self, day, name):
+        self._record(day, Books.refund_pack, name)
 
     def record_usage(self, day, name, feature, units):
         self.usage_entries[name] = len(self.journal)
@@ -157,13 +172,15 @@ class Meter:
 
     def close_month(self, day):
         bill = self.due()
-        self.billed = self.books.excess
+        self.billed, self.credited = self.books.excess, self.books.refunded
         self._record(day, Books.close_month)
         return bill
 
     def due(self):
         """Returns the bill that the customer would get if the month ended now."""
-        return Bill(self.books.excess - self.books.earlier_excess, self.books.earlier_excess - self.billed)
+        books = self.books
+        earlier = books.earlier_excess
+        return Bill(books.excess - earlier, earlier - self.billed, books.refunded - self.credited)
 
     def _record(self, day, method, *arguments):
         if len(self.journal) % ENTRIES_PER_PAGE == 0:

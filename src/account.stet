@@ -8,7 +8,8 @@ import ./rules
 pub type Account {
   journal: Journal,
   positions: Map<Text, Size> = Map(),  // Where each use is in the history, by its name.
-  billed: Total = 0,                   // All the units on the bills so far.
+  billed: Total = 0,                   // All the excess units on the bills so far.
+  credited: Total = 0,                 // All the refunded units on them.
 }
   claim every name, at in @positions {
     at < @journal.history.size and rules.is_use_named(@journal.history[at], name)
@@ -19,6 +20,7 @@ pub type Account {
 
 pub fn Account.open(day: Date, checkpoint_gap: Size = 64) -> Account {
   claim result.journal.opened == day and result.journal.history.is_empty() and result.billed == 0
+  claim result.credited == 0
 
   Account { journal: Journal.open(day, checkpoint_gap) }
 }
@@ -42,6 +44,12 @@ pub fn Account.apply(edit self, event: Event) -> Bill? {
     none => @billed == old @billed
   }
 
+  // In the same way, their refunds add up to the units refunded so far.
+  claim match result {
+    some(bill) => old @credited + bill.refunded == @credited == @journal.wallet.refunded
+    none => @credited == old @credited
+  }
+
   // A bill is what the last statement said was due.
   claim if result is some(bill) { bill == (old self).due() }
 
@@ -49,7 +57,11 @@ pub fn Account.apply(edit self, event: Event) -> Bill? {
   if event.action is :use(usage) { @positions[usage.name] = @journal.history.size }
   @journal.record(event)
   if event.action is :correct(correction) { @correct(correction) }
-  if bill is not none { @billed = @journal.wallet.excess }
+  if bill is not none {
+    @billed = @journal.wallet.excess
+    @credited = @journal.wallet.refunded
+  }
+
   bill
 }
 
@@ -59,6 +71,7 @@ pub proof fn corrections_leave_no_trace(a: Account, b: Account) {
   require a.journal.opened == b.journal.opened, a.journal.history == b.journal.history
   claim a.statement().grants == b.statement().grants and a.due().excess == b.due().excess
   claim a.billed + a.due().adjustment == b.billed + b.due().adjustment
+  claim a.credited + a.due().refunded == b.credited + b.due().refunded
 }
 
 pub fn Account.today(self) -> Date { @journal.wallet.today }
@@ -83,10 +96,12 @@ fn Account.due(self) -> Bill {
   // This month's excess is shown apart, and with it the bills come to all the excess so far.
   claim result.excess == @journal.wallet.excess - @journal.wallet.earlier_excess
   claim @billed + result.excess + result.adjustment == @journal.wallet.excess
+  claim @credited + result.refunded == @journal.wallet.refunded
 
   Bill {
     excess: @journal.wallet.excess - @journal.wallet.earlier_excess,
     adjustment: @journal.wallet.earlier_excess - @billed,
+    refunded: @journal.wallet.refunded - @credited,
   }
 }
 

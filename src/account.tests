@@ -48,6 +48,7 @@ data Model {
   monthly: List<Token> = [],
   granted: Int = 0,
   expired: Int = 0,
+  refunded: Int = 0,
   excess_by_month: List<Int> = [0],
 }
 
@@ -74,6 +75,14 @@ fn Model.spend_one(edit self, feature: Str) {
     _ = @tokens.remove(@tokens.find(token) else panic("it was just chosen"))
   } else {
     @excess_by_month[@excess_by_month.size - 1] += 1
+  }
+}
+
+fn Model.refund(edit self, name: Str) {
+  while @tokens.find_where(token => token.name == name) is some(at) {
+    _ = @tokens.remove(at)
+    @granted -= 1
+    @refunded += 1
   }
 }
 
@@ -122,6 +131,7 @@ fn model_of(events: [Event]) -> Model {
         for _ in 0..(corrected.get(usage.name) else usage.units) { model.spend_one(usage.feature) }
       }
       :correct(_) => {}
+      :refund(name) => model.refund(name)
       :end_month => model.end_month(event.day)
     }
   }
@@ -137,9 +147,9 @@ test "it does in a long log too" (seed: u64) { expect_same_as_model(many_steps(s
 
 fn expect_same_as_model(steps: [Step]) {
   events = events_from(steps)
-  var account = Account.open(date("2027-01-01"), checkpoint_gap: each(3, 64)), billed: Total = 0
+  var account = Account.open(date("2027-01-01"), checkpoint_gap: each(3, 64)), bills = List<Bill>()
   for event in events {
-    if account.apply(event) is some(bill) { billed += bill.excess + bill.adjustment }
+    if account.apply(event) is some(bill) { bills.push(bill) }
   }
 
   model = model_of(events)
@@ -154,5 +164,7 @@ fn expect_same_as_model(steps: [Step]) {
 
   due = account.due()
   expect due.excess == model.excess_by_month[model.excess_by_month.size - 1]
-  expect billed + due.adjustment + due.excess == model.excess_by_month.sum()
+  bills.push(due)
+  expect bills.sum(bill => bill.excess + bill.adjustment) == model.excess_by_month.sum()
+  expect bills.sum(bill => bill.refunded) == model.refunded
 }

@@ -1,6 +1,7 @@
 // A whole log, sorted out by customer. Neither meter is fed an event that's refused here.
 import time { Date, YearMonth }
 import ./events { Action, Event }
+import ./grants { Kind }
 import ./lines { BadLine }
 
 pub data Entry { line_number: Size, event: Event }
@@ -8,8 +9,11 @@ pub data Entry { line_number: Size, event: Event }
 pub type Customer {
   pub readonly entries: List<Entry> = [],  // With every month end since the first of them.
   pub readonly use_names: Set<Text> = Set(),
-  grant_names: Set<Text> = Set(),
+  grants: Map<Text, Standing> = Map(),
 }
+
+// A grant stays open here even once it's used up or expired, since only the meters know that.
+type Standing = open(Kind) | refunded
 
 pub type EventLog {
   pub readonly customers: Map<Text, Customer> = Map(),
@@ -55,20 +59,37 @@ fn day_after_event(today: Date, event: Event) -> Date {
 
 fn Customer.check_names(edit self, action: Action) {
   match action {
-    :subscribe(allowance) => add_name(edit @grant_names, allowance.name, "grant")
-    :give(grant) => add_name(edit @grant_names, grant.name, "grant")
-    :use(usage) => add_name(edit @use_names, usage.name, "use")
+    :subscribe(allowance) => @add_grant(allowance.name, :allowance)
+    :give(grant) => @add_grant(grant.name, grant.kind)
+    :use(usage) => if not @use_names.add(usage.name) { fail name_taken("use", usage.name) }
     :correct(correction) => if not @use_names.has(correction.name) {
       fail BadLine { reason: "this customer has no earlier use named \"{correction.name}\"" }
+    }
+    :refund(name) => {
+      @check_open(name, [:pack], "only a pack can be refunded")
+      @grants[name] = :refunded
     }
     :end_month => {}
   }
 }
 
-fn add_name(edit names: Set<Text>, name: Str, what: Str) {
-  if names.has(name) {
-    fail BadLine { reason: "this customer already has a {what} named \"{name}\"" }
+fn Customer.add_grant(edit self, name: Str, kind: Kind) {
+  if @grants.has(name) { fail name_taken("grant", name) }
+  @grants[name] = :open(kind)
+}
+
+fn name_taken(what: Str, name: Str) -> BadLine {
+  BadLine { reason: "this customer already has a {what} named \"{name}\"" }
+}
+
+// `rule` is what to tell the user if the grant isn't of one of these kinds.
+fn Customer.check_open(self, name: Str, kinds: [Kind], rule: Str) {
+  reason = match @grants.get(name) {
+    none => "this customer has no earlier grant named \"{name}\""
+    some(:refunded) => "\"{name}\" has already been refunded"
+    some(:open(kind)) if kinds.has(kind) => return
+    some(:open(kind)) => "{rule}, and not the {kind.name} \"{name}\""
   }
 
-  names.add(name)
+  fail BadLine { reason }
 }

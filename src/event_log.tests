@@ -47,6 +47,34 @@ test "a name stands for one grant or one use of its customer" {
   expect refusal([use, "2027-01-05 correct b x 2"]) == `this customer has no earlier use named "x"`
 }
 
+// The refusal of these lines, which have no dates, after a grant of each kind and a use.
+fn refusal_after_grants(texts: [Str]) -> Text {
+  var log = read([
+    "2027-01-01 allowance a base 1",
+    "2027-01-01 trial a welcome 1 until 2027-01-02",
+    "2027-01-01 pack a extra 1 until 2027-01-02",
+    "2027-01-01 use a u 1 of f",
+  ])
+  for text in texts {
+    log.add_line("2027-01-05 {text}") catch e { return e.reason }
+  }
+
+  "accepted"
+}
+
+test "a refund names one of its customer's packs, once" {
+  refund = "refund a extra"
+  expect refusal_after_grants([refund]) == "accepted"
+  expect refusal_after_grants([refund, refund]) == `"extra" has already been refunded`
+  expect refusal_after_grants([refund, "pack a extra 1 until 2027-01-09"])
+    == `this customer already has a grant named "extra"`
+  expect refusal_after_grants(["refund b extra"])
+    == `this customer has no earlier grant named "extra"`
+  expect refusal_after_grants(["refund a u"]) == `this customer has no earlier grant named "u"`
+  expect refusal_after_grants(["refund a welcome"])
+    == `only a pack can be refunded, and not the trial "welcome"`
+}
+
 // Each of the ways in which Unicode ends a line.
 table Ending          | text: Str  | is_read: Bool {
   lf                  | "\n"       | true

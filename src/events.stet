@@ -9,6 +9,7 @@ pub type Action =
   | give(Grant)  // A trial, or a pack that was bought.
   | use(Usage)
   | correct(Correction)
+  | refund(name: Text)  // It names a pack.
   | end_month
 
 pub data Usage { name: Text, feature: Text, units: Units }
@@ -18,8 +19,10 @@ pub data Correction { name: Text, units: Units }
 
 pub data Bill {
   excess: Total,  // The month's excess use, in units.
-  // What corrections add to earlier months' excess use. It's negative for a refund.
+  // What corrections add to earlier months' excess use. It's negative if they lower it.
   adjustment: Total,
+  // The units refunded so far, less those on earlier bills. A correction can make it negative.
+  refunded: Total = 0,
 }
 
 // What a meter says that a customer holds.

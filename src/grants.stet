@@ -32,6 +32,9 @@ pub fn Allowance.grant_on(self, day: Date) -> Grant {
   }
 }
 
+// A name alone isn't enough, since rollover has its allowance's.
+pub fn Grant.is_named(self, name: Str, kind: Kind) -> Bool { @kind == kind and @name == name }
+
 pub fn Grant.covers(self, feature: Str) -> Bool {
   claim result == (@features.size == 0 or any listed in @features { listed == feature })
 

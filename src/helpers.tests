@@ -15,6 +15,7 @@ pub type Step =
   | pack(Amount, Scope, Lifetime)
   | use(Amount, Feature)
   | correct(which: u8, Amount)
+  | refund(which: u8)
   | wait_ten_days
   | end_month
 
@@ -55,13 +56,14 @@ pub fn many_steps(seed: u64) -> List<Step> {
     (units, cap) = (rng.below(13), rng.below(13))
     scope = Scope { api: rng.below(3) == 0, export: rng.below(3) == 0, search: rng.below(3) == 0 }
     life = Lifetime.all[rng.below(Lifetime.all.size)]
-    steps.push(match rng.below(40) {
+    steps.push(match rng.below(42) {
       0 => :subscribe(units, scope, cap)
       1..=4 => :trial(units, scope, life)
       5..=8 => :pack(units, scope, life)
       9..=13 => :correct(u8(rng.below(256)), units)
       14..=17 => :wait_ten_days
       18..=19 => :end_month
+      20..=21 => :refund(u8(rng.below(3)))
       else => :use(units, Feature.all[rng.below(Feature.all.size)])
     })
   }
@@ -84,6 +86,7 @@ pub fn quiet_steps(seed: u64) -> List<Step> {
       6..=11 => :wait_ten_days
       12..=17 => :correct(u8(rng.below(256)), rng.below(13))
       18..=99 => :use(1, feature)
+      100..=102 => :refund(u8(rng.below(3)))
       else => :use(0, feature)
     })
   }
@@ -92,9 +95,13 @@ pub fn quiet_steps(seed: u64) -> List<Step> {
   steps
 }
 
+// Counts back from the newest name, whose grant is the likeliest to have units left.
+fn position_of(which: u8, names: [Text]) -> Size { names.size - 1 - Int(which) % names.size }
+
 // Returns valid events, which start on 2027-01-01.
 pub fn events_from(steps: [Step]) -> List<Event> {
   var events = List<Event>(), uses = List<Text>(), day = date("2027-01-01")
+  var packs = List<Text>()
   for number, step in steps {
     name = "n{number}"
     month_end = day.year_month().last_day()
@@ -108,6 +115,7 @@ pub fn events_from(steps: [Step]) -> List<Event> {
       }
       :pack(units, scope, life) => {
         events.push(Event { day, action: :give(grant(name, :pack, units, scope, day, life)) })
+        packs.push(name)
       }
       :use(units, feature) => {
         events.push(Event { day, action: :use(Usage { name, feature: feature.name, units }) })
@@ -116,6 +124,9 @@ pub fn events_from(steps: [Step]) -> List<Event> {
       :correct(which, units) => if not uses.is_empty() {
         correction = Correction { name: uses[Int(which) % uses.size], units }
         events.push(Event { day, action: :correct(correction) })
+      }
+      :refund(which) => if not packs.is_empty() {
+        events.push(Event { day, action: :refund(packs.remove(position_of(which, packs))) })
       }
       :wait_ten_days => day = min(later(day, 10), month_end)
       :end_month => {

@@ -81,21 +81,21 @@ fn Words.usage(edit self, take name: Text, units: Units) -> Usage {
   Usage { name, feature, units }
 }
 
-type Verb = allowance | trial | pack | use | correct
+type Verb = allowance | trial | pack | use | correct | refund
 
 fn Words.customer_line(edit self, day: Date) -> Line {
-  expected = "allowance, trial, pack, use, correct or month-end"
+  expected = "allowance, trial, pack, use, correct, refund or month-end"
   word = @next(expected)
   verb = Verb.from_name(word) else fail unexpected(expected, word)
   customer = @next("a customer")
   name = @next("a name")
-  units = @units()
   action: Action = match verb {
-    :allowance => :subscribe(@allowance(name, units))
-    :trial => :give(@grant(name, :trial, units, day))
-    :pack => :give(@grant(name, :pack, units, day))
-    :use => :use(@usage(name, units))
-    :correct => :correct(Correction { name, units })
+    :allowance => :subscribe(@allowance(name, @units()))
+    :trial => :give(@grant(name, :trial, @units(), day))
+    :pack => :give(@grant(name, :pack, @units(), day))
+    :use => :use(@usage(name, @units()))
+    :correct => :correct(Correction { name, units: @units() })
+    :refund => :refund(name)
   }
 
   Line { customer, event: Event { day, action } }
@@ -158,6 +158,7 @@ pub fn format(customer: Str, event: Event) -> Text {
     }
     :use(usage) => "use {customer} {usage.name} {usage.units} of {usage.feature}"
     :correct(correction) => "correct {customer} {correction.name} {correction.units}"
+    :refund(name) => "refund {customer} {name}"
     :end_month => "month-end"
   }
 

@@ -288,3 +288,109 @@ test "a no-break space after a feature doesn't make it another feature" with sce
       stderr: "allowance: line 2: the line has an invisible character, U+00A0\n",
     }
 }
+
+test "each meter refunds what it has left of a pack" with scenarios {
+  log = [
+    "2027-01-01 allowance acme base 100",
+    "2027-01-02 pack acme extra 50 until 2027-01-20",
+    "2027-01-05 use acme u1 30 of api",
+    "2027-01-20 refund acme extra",
+    "2027-01-31 month-end",
+  ]
+  stdout = """
+    acme: the holdings first differ after line 3.
+        2027-01-05 use acme u1 30 of api
+
+      grant  kind       pays for  last day    old  new
+      extra  pack       anything  2027-01-20   50   20  *
+      base   allowance  anything  2027-01-31   70  100  *
+
+      This would show on a bill if the log went on from line 3 with:
+        2027-01-21 use acme probe-1 100 of api
+        2027-01-31 month-end
+      The bill would then be, in excess units:
+        month    old  new
+        2027-01   30    0
+
+      The log's bills, in excess units:
+        month                       old              new
+        2027-01         0 (50 refunded)  0 (20 refunded)
+        not billed yet                0                0
+
+      After line 5, this customer's last:
+        grant  kind       pays for  last day    old  new
+        base   allowance  anything  2027-02-28  100  100
+
+        meter  granted  used  expired  remaining
+        old        200    30       70        100
+        new        230    30      100        100
+
+    The meters differ on 1 of 1 customer.
+
+    """
+  expect run_on(log, "--all") == CommandResult { exit_code: 1, stdout }
+}
+
+test "a correction changes an earlier refund on the next bill" with scenarios {
+  log = [
+    "2027-01-01 pack acme extra 100 until 2027-06-30",
+    "2027-01-01 pack acme brief 25 until 2027-01-09 for export",
+    "2027-01-05 use acme u1 30 of api",
+    "2027-01-10 refund acme extra",
+    "2027-01-10 refund acme brief",
+    "2027-01-11 use acme u2 5 of api",
+    "2027-01-31 month-end",
+    "2027-02-02 correct acme u1 120",
+    "2027-02-28 month-end",
+    "2027-03-01 correct acme u1 90",
+  ]
+  stdout = """
+    acme: the holdings never differ.
+
+      The log's bills, in excess units:
+        month                                                 old                                        new
+        2027-01                                   5 (70 refunded)                            5 (70 refunded)
+        2027-02         0 (+20 for earlier months) (-70 refunded)  0 (+20 for earlier months) (-70 refunded)
+        not billed yet   0 (-20 for earlier months) (10 refunded)   0 (-20 for earlier months) (10 refunded)
+
+      After line 10, this customer's last:
+        grant  kind  pays for  last day  old  new
+
+        meter  granted  used  expired  remaining
+        old        115    90       25          0
+        new        115    90       25          0
+
+    The meters agree on 1 customer.
+
+    """
+  expect run_on(log, "--all") == CommandResult { stdout }
+}
+
+test "the refunds can differ though the holdings never do" with scenarios {
+  log = [
+    "2027-01-01 pack acme long 50 until 2027-06-30",
+    "2027-01-02 pack acme short 50 until 2027-01-20",
+    "2027-01-05 use acme u1 0 of api",
+    "2027-01-10 refund acme long",
+    "2027-01-25 correct acme u1 30",
+  ]
+  stdout = """
+    acme: the holdings never differ.
+
+      The log's bills that differ, in excess units:
+        month                       old              new
+        not billed yet  0 (20 refunded)  0 (50 refunded)
+
+    The meters differ on 1 of 1 customer.
+
+    """
+  expect run_on(log) == CommandResult { exit_code: 1, stdout }
+}
+
+test "an allowance can't be refunded" with scenarios {
+  expect run_on(["2027-01-01 allowance acme base 100", "2027-01-05 refund acme base"])
+    == CommandResult {
+      exit_code: 2,
+      stderr: "allowance: line 2: only a pack can be refunded, and not the allowance \"base\"\n",
+    }
+}

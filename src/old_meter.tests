@@ -1,7 +1,6 @@
 // These tests call the real Python.
 import ./account { Account }
 import ./events { Usage }
-import ./grants { Total }
 import ./helpers { Scope, Step, date, events_from, events_in, many_steps, quiet_steps }
 
 test "the old meter draws by kind and then by age, whatever expires first" {
@@ -47,6 +46,14 @@ fn expect_rules_kept(steps: [Step]) {
         grant => not grant.covers(usage.feature) and event.day <= grant.last_day
       )
     }
+
+    if event.action is :refund(name) {
+      held = before.grants.filter(grant => event.day <= grant.last_day)
+      left = held.first_where(grant => grant.name == name)?.left else 0
+      expect after.grants == held.filter(grant => grant.name != name)
+      expect after.granted == before.granted - left and after.used == before.used
+      expect after.due == Bill { ..before.due, refunded: before.due.refunded + left }
+    }
   }
 }
 
@@ -75,16 +82,20 @@ fn recorded_rightly(events: [Event]) -> List<Event> {
   right
 }
 
-// The closing statement, with all that's been billed added to its adjustment.
+// The statement as it would be if these bills were still due.
+fn with_bills(take statement: Statement, bills: [Bill]) -> Statement {
+  statement.due.adjustment += bills.sum(bill => bill.excess + bill.adjustment)
+  statement.due.refunded += bills.sum(bill => bill.refunded)
+  statement
+}
+
 fn held_and_owed(events: [Event]) -> Statement {
-  var meter = OldAccount.open(), billed: Total = 0
+  var meter = OldAccount.open(), bills = List<Bill>()
   for event in events {
-    if meter.apply(event) is some(bill) { billed += bill.excess + bill.adjustment }
+    if meter.apply(event) is some(bill) { bills.push(bill) }
   }
 
-  var statement = meter.statement()
-  statement.due.adjustment += billed
-  statement
+  with_bills(meter.statement(), bills)
 }
 
 test "after corrections, the old meter has what the right numbers would have given" (seed: u64) {
@@ -95,13 +106,12 @@ test "after corrections, the old meter has what the right numbers would have giv
 
 test "it has after each correction of a long, quiet history too" (seed: u64) {
   events = events_from(quiet_steps(seed))
-  var meter = OldAccount.open(), billed: Total = 0
+  var meter = OldAccount.open(), bills = List<Bill>()
   for at, event in events {
-    if meter.apply(event) is some(bill) { billed += bill.excess + bill.adjustment }
+    if meter.apply(event) is some(bill) { bills.push(bill) }
     if event.action is not :correct(_) { continue }
 
-    var statement = meter.statement()
-    statement.due.adjustment += billed
+    statement = with_bills(meter.statement(), bills)
     same_day = Event { ..event, action: :use(Usage { name: "last", feature: "api", units: 0 }) }
     expect statement == held_and_owed(recorded_rightly(events[..at + 1]) + [same_day])
   }

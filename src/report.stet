@@ -108,9 +108,11 @@ fn bills_table(labeled: [(Text, Bills)]) -> Text {
 }
 
 fn amount(bill: Bill) -> Text {
-  if bill.adjustment == 0 { return "{bill.excess}" }
+  var text = "{bill.excess}"
   sign = if bill.adjustment > 0 { "+" } else { "" }
-  "{bill.excess} ({sign}{bill.adjustment} for earlier months)"
+  if bill.adjustment != 0 { text.add(" ({sign}{bill.adjustment} for earlier months)") }
+  if bill.refunded != 0 { text.add(" ({bill.refunded} refunded)") }
+  text
 }
 
 fn describe_closing(outcome: Outcome) -> Text {

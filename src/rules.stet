@@ -2,7 +2,7 @@
 // that it judges, so that one slip can't change both.
 import time { Date }
 import ./events { Event, Usage }
-import ./grants { Allowance, Grant, Units }
+import ./grants { Allowance, Grant, Kind, Units }
 import ./wallet { Wallet }
 
 // All that one event may do to a wallet. A correction only moves it on to its day: the rest of what
@@ -20,26 +20,26 @@ spec fn holds_rightly(before: Wallet, event: Event, after: Wallet) -> Bool {
       and soonest_pays_first(held, usage.feature, after.grants)
       and (after.excess == before.excess or none_left_for(after.grants, usage.feature))
     :correct(_) => after.grants == held
+    :refund(name) => after.grants == without(held, name, :pack)
     :end_month => renews(held, before.allowances, after.today, after.grants)
   }
 }
 
 spec fn counts_rightly(before: Wallet, event: Event, after: Wallet) -> Bool {
+  held = alive_on(before.grants, event.day)
   granted = match event.action {
     :subscribe(allowance) => allowance.units
     :give(grant) => grant.left
     :end_month => before.allowances.sum(allowance => allowance.units)
-    :use(_) | :correct(_) => 0
+    :use(_) | :correct(_) | :refund(_) => 0
   }
 
+  refunded = if event.action is :refund(name) { left_in(held, name, :pack) } else { 0 }
   expired = before.grants.sum(grant => lapsed(grant, event.day))
-    + if event.action is :end_month {
-      alive_on(before.grants, event.day).sum(grant => forfeited(grant, after.today))
-    } else {
-      0
-    }
+    + if event.action is :end_month { held.sum(grant => forfeited(grant, after.today)) } else { 0 }
 
-  after.granted == before.granted + granted
+  after.granted == before.granted + granted - refunded
+    and after.refunded == before.refunded + refunded
     and after.expired == before.expired + expired
     and after.used + after.excess == before.used + before.excess + units_used(event)
     and after.used >= before.used
@@ -109,6 +109,14 @@ pub spec fn none_left_for(grants: [Grant], feature: Str) -> Bool {
 // The grants that can still pay on this day.
 pub spec fn alive_on(grants: [Grant], day: Date) -> [Grant] {
   grants.filter(grant => day <= grant.last_day and grant.left > 0)
+}
+
+pub spec fn left_in(grants: [Grant], name: Str, kind: Kind) -> Int {
+  grants.sum(grant => if grant.kind == kind and grant.name == name { grant.left } else { 0 })
+}
+
+pub spec fn without(grants: [Grant], name: Str, kind: Kind) -> [Grant] {
+  grants.filter(grant => not (grant.kind == kind and grant.name == name))
 }
 
 pub spec fn starts_next_month(day: Date, next: Date) -> Bool {

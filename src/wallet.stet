@@ -1,13 +1,14 @@
 // The new logic: one customer's credit, and the choice of which grant pays.
 import time { Date }
-import ./grants { Allowance, Grant, Total, Units }
+import ./grants { Allowance, Grant, Kind, Total, Units }
 import ./rules
 
 pub type Wallet {
   pub readonly today: Date,
   pub readonly grants: List<Grant> = [],  // In the order in which they pay.
   pub readonly allowances: List<Allowance> = [],
-  pub readonly granted: Total = 0,
+  pub readonly granted: Total = 0,  // Refunded units come off this.
+  pub readonly refunded: Total = 0,
   pub readonly used: Total = 0,  // Usage that grants paid for.
   pub readonly expired: Total = 0,
   pub readonly excess: Total = 0,          // Usage that no grant paid for.
@@ -18,7 +19,7 @@ pub type Wallet {
   // An expired grant is never held, so it can't pay.
   claim every grant in @grants { @today <= grant.last_day }
   claim is_soonest_first(@grants)
-  // A month's excess is never negative, so only an adjustment can be a refund.
+  // A month's excess is never negative, so only an adjustment can lower what's owed.
   claim 0 <= @earlier_excess <= @excess
 
 spec fn is_soonest_first(grants: [Grant]) -> Bool {
@@ -30,6 +31,7 @@ spec fn is_soonest_first(grants: [Grant]) -> Bool {
 pub fn Wallet.new(today: Date) -> Wallet {
   claim result.today == today and result.grants.is_empty() and result.allowances.is_empty()
   claim result.granted == 0 and result.used == 0 and result.expired == 0 and result.excess == 0
+  claim result.refunded == 0
 
   Wallet { today }
 }
@@ -64,6 +66,28 @@ pub fn Wallet.subscribe(edit self, take allowance: Allowance) {
 
   @give(allowance.grant_on(@today))
   @allowances.push(allowance)
+}
+
+// Takes back what's left of a pack, which is nothing if it's no longer held.
+pub fn Wallet.refund(edit self, name: Str) {
+  claim @grants == rules.without(old @grants, name, :pack)
+  claim @refunded == old @refunded + rules.left_in(old @grants, name, :pack)
+
+  // The customer is paid back for each unit that they lose, and for no other.
+  claim @refunded + @grants.sum(grant => grant.left)
+    == old @refunded + (old @grants).sum(grant => grant.left)
+  claim @used == old @used and @expired == old @expired and @excess == old @excess
+
+  left = withdraw(edit @grants, name, :pack)
+  @granted -= left
+  @refunded += left
+}
+
+// Removes a grant if it's held, and returns the units that it had left.
+fn withdraw(edit grants: List<Grant>, name: Str, kind: Kind) -> Total {
+  left = grants.sum(grant => if grant.is_named(name, kind) { Total(grant.left) } else { 0 })
+  grants.retain(grant => not grant.is_named(name, kind))
+  left
 }
 
 // Moves on to a later day. Grants that have run out are forgotten too.
