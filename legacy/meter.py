@@ -6,13 +6,15 @@ import calendar
 import copy
 from collections import namedtuple
 from datetime import timedelta
+from itertools import takewhile
 
 PAYING_ORDER = ["allowance", "rollover", "trial", "pack"]
 ENTRIES_PER_PAGE = 32
 
 # A grant with no features pays for any.
 Grant = namedtuple("Grant", "name kind features last_day left rollover_cap")
-Plan = namedtuple("Plan", "name units features rollover_cap")
+# A plan's `given` is what it has given so far this month.
+Plan = namedtuple("Plan", "name units features rollover_cap given", defaults=[0])
 Bill = namedtuple("Bill", "excess adjustment refunded")
 
 
@@ -25,12 +27,12 @@ class Books:
 
     def __init__(self):
         self.grants = []  # In the order in which they pay.
-        self.plans = []
+        self.plans = {}  # By name, oldest first.
         self.granted = self.used = self.expired = self.refunded = self.excess = self.earlier_excess = 0
 
     def copy(self):
         other = Books()
-        other.grants, other.plans = list(self.grants), list(self.plans)
+        other.grants, other.plans = list(self.grants), self.plans.copy()
         other.granted, other.used, other.expired = self.granted, self.used, self.expired
         other.refunded, other.excess, other.earlier_excess = self.refunded, self.excess, self.earlier_excess
         return other
@@ -53,13 +55,23 @@ class Books:
         self.grants.append(grant)
         self.grants.sort(key=lambda each: PAYING_ORDER.index(each.kind))
 
-    def add_plan(self, day, plan):
-        self.plans.append(plan)
-        self.renew(day, plan)
-
     def renew(self, day, plan):
+        """Begins one of a plan's months, which may be its first."""
+        self.plans[plan.name] = Plan(plan.name, plan.units, plan.features, plan.rollover_cap, plan.units)
         last_day = end_of_month(day)
         self.add_grant(day, Grant(plan.name, "allowance", plan.features, last_day, plan.units, plan.rollover_cap))
+
+    def change_plan(self, day, name, units, rollover_cap):
+        plan = self.plans[name]
+        extra = max(units - plan.given, 0)
+        self.plans[name] = Plan(name, units, plan.features, rollover_cap, plan.given + extra)
+        self.granted += extra
+
+        # This month's grant is made anew, since it's been forgotten if it ran out.
+        left = self.withdraw(name, "allowance") + extra
+        older = set(takewhile(lambda other: other != name, self.plans))
+        index = sum(grant.kind == "allowance" and grant.name in older for grant in self.grants)
+        self.grants.insert(index, Grant(name, "allowance", plan.features, end_of_month(day), left, rollover_cap))
 
     def refund_pack(self, _day, name):
         left = self.withdraw(name, "pack")
@@ -106,7 +118,7 @@ class Books:
                 self.expired += grant.left - kept
                 self.grants[index] = Grant(grant.name, "rollover", grant.features, end_of_month(first_day), kept, 0)
         self.expire(first_day)
-        for plan in self.plans:
+        for plan in self.plans.values():
             self.renew(first_day, plan)
 
 
@@ -143,10 +155,13 @@ class Meter:
         return other
 
     def add_plan(self, day, plan):
-        self._record(day, Books.add_plan, plan)
+        self._record(day, Books.renew, plan)
 
     def add_grant(self, day, grant):
         self._record(day, Books.add_grant, grant)
+
+    def change_plan(self, day, name, units, rollover_cap):
+        self._record(day, Books.change_plan, name, units, rollover_cap)
 
     def refund_pack(self, day, name):
         self._record(day, Books.refund_pack, name)

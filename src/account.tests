@@ -1,4 +1,4 @@
-import ./events { Action, Usage }
+import ./events { Action, Change, Usage }
 import ./grants { Grant, Kind }
 import ./helpers { Step, date, events_from, many_steps }
 
@@ -43,9 +43,13 @@ test "a correction to a billed month adjusts the next bill, and revives no expir
 // A slow model, which has a token for each unit and spends them one at a time.
 data Token { name: Text, kind: Kind, features: List<Text>, last_day: Date, cap: Int }
 
+// Each month, an allowance gives this many of its token.
+data Monthly { token: Token, count: Int }
+
 data Model {
   tokens: List<Token> = [],
-  monthly: List<Token> = [],
+  monthly: Map<Text, Monthly> = Map(),
+  given_this_month: List<Text> = [],  // The name of each token.
   granted: Int = 0,
   expired: Int = 0,
   refunded: Int = 0,
@@ -54,6 +58,7 @@ data Model {
 
 fn Model.add(edit self, token: Token, count: Int) {
   for _ in 0..count { @tokens.push(token) }
+  @given_this_month.grow_by(count, token.name)
   @granted += count
 }
 
@@ -78,6 +83,16 @@ fn Model.spend_one(edit self, feature: Str) {
   }
 }
 
+fn Model.change(edit self, change: Change, day: Date) {
+  last_day = day.year_month().last_day()
+  changed = Token { ..@monthly[change.name].token, last_day, cap: change.rollover_cap }
+  @monthly[change.name] = Monthly { token: changed, count: change.units }
+  while @given_this_month.count(name => name == change.name) < change.units { @add(changed, 1) }
+  for edit token in @tokens {
+    if token.name == change.name and token.kind is :allowance { token.cap = change.rollover_cap }
+  }
+}
+
 fn Model.refund(edit self, name: Str) {
   while @tokens.find_where(token => token.name == name) is some(at) {
     _ = @tokens.remove(at)
@@ -97,7 +112,8 @@ fn Model.end_month(edit self, day: Date) {
   }
 
   @expire_before(first_day)
-  for token in copy @monthly { @add(Token { ..token, last_day }, 1) }
+  @given_this_month.clear()
+  for _, monthly in copy @monthly { @add(Token { ..monthly.token, last_day }, monthly.count) }
   @excess_by_month.push(0)
 }
 
@@ -121,7 +137,7 @@ fn model_of(events: [Event]) -> Model {
         }
 
         model.add(token, terms.units)
-        model.monthly.grow_by(terms.units, token)
+        model.monthly[terms.name] = Monthly { token, count: terms.units }
       }
       :give(grant) => {
         Grant { name, kind, features, last_day, left, .. } = grant
@@ -131,6 +147,7 @@ fn model_of(events: [Event]) -> Model {
         for _ in 0..(corrected.get(usage.name) else usage.units) { model.spend_one(usage.feature) }
       }
       :correct(_) => {}
+      :change(change) => model.change(change, event.day)
       :refund(name) => model.refund(name)
       :end_month => model.end_month(event.day)
     }

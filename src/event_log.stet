@@ -65,6 +65,7 @@ fn Customer.check_names(edit self, action: Action) {
     :correct(correction) => if not @use_names.has(correction.name) {
       fail BadLine { reason: "this customer has no earlier use named \"{correction.name}\"" }
     }
+    :change(change) => @check_open(change.name, [:allowance], "only an allowance can be changed")
     :refund(name) => {
       @check_open(name, [:pack], "only a pack can be refunded")
       @grants[name] = :refunded

@@ -62,6 +62,16 @@ fn refusal_after_grants(texts: [Str]) -> Text {
   "accepted"
 }
 
+test "a change names one of its customer's allowances" {
+  expect refusal_after_grants(["change a base 0", "change a base 2 rollover 1"]) == "accepted"
+  expect refusal_after_grants(["change b base 2"])
+    == `this customer has no earlier grant named "base"`
+  expect refusal_after_grants(["change a welcome 2"])
+    == `only an allowance can be changed, and not the trial "welcome"`
+  expect refusal_after_grants(["change a extra 2"])
+    == `only an allowance can be changed, and not the pack "extra"`
+}
+
 test "a refund names one of its customer's packs, once" {
   refund = "refund a extra"
   expect refusal_after_grants([refund]) == "accepted"

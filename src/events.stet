@@ -9,6 +9,7 @@ pub type Action =
   | give(Grant)  // A trial, or a pack that was bought.
   | use(Usage)
   | correct(Correction)
+  | change(Change)
   | refund(name: Text)  // It names a pack.
   | end_month
 
@@ -16,6 +17,9 @@ pub data Usage { name: Text, feature: Text, units: Units }
 
 // Gives the number of units that an earlier use should have had.
 pub data Correction { name: Text, units: Units }
+
+// Gives an allowance new terms. It keeps its features.
+pub data Change { name: Text, units: Units, rollover_cap: Units }
 
 pub data Bill {
   excess: Total,  // The month's excess use, in units.

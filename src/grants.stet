@@ -21,6 +21,12 @@ pub data Grant {
 // The terms of a grant that's given afresh each month.
 pub data Allowance { name: Text, units: Units, features: List<Text>, rollover_cap: Units }
 
+// An allowance that a customer has.
+pub data Subscription {
+  terms: Allowance,
+  given: Units,  // What it has given so far this month.
+}
+
 pub fn Allowance.grant_on(self, day: Date) -> Grant {
   Grant {
     name: @name,

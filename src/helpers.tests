@@ -1,7 +1,7 @@
 import random
 import time { Date }
 import ./event_log { Customer, EventLog }
-import ./events { Correction, Event, Usage }
+import ./events { Change, Correction, Event, Usage }
 import ./grants { Allowance, Grant, Kind }
 import ./lines
 
@@ -15,6 +15,7 @@ pub type Step =
   | pack(Amount, Scope, Lifetime)
   | use(Amount, Feature)
   | correct(which: u8, Amount)
+  | change(which: u8, Amount, cap: Amount?)
   | refund(which: u8)
   | wait_ten_days
   | end_month
@@ -56,7 +57,7 @@ pub fn many_steps(seed: u64) -> List<Step> {
     (units, cap) = (rng.below(13), rng.below(13))
     scope = Scope { api: rng.below(3) == 0, export: rng.below(3) == 0, search: rng.below(3) == 0 }
     life = Lifetime.all[rng.below(Lifetime.all.size)]
-    steps.push(match rng.below(42) {
+    steps.push(match rng.below(46) {
       0 => :subscribe(units, scope, cap)
       1..=4 => :trial(units, scope, life)
       5..=8 => :pack(units, scope, life)
@@ -64,6 +65,8 @@ pub fn many_steps(seed: u64) -> List<Step> {
       14..=17 => :wait_ten_days
       18..=19 => :end_month
       20..=21 => :refund(u8(rng.below(3)))
+      22..=23 => :change(u8(rng.below(256)), units, cap)
+      24..=25 => :change(u8(rng.below(256)), units, none)
       else => :use(units, Feature.all[rng.below(Feature.all.size)])
     })
   }
@@ -87,6 +90,7 @@ pub fn quiet_steps(seed: u64) -> List<Step> {
       12..=17 => :correct(u8(rng.below(256)), rng.below(13))
       18..=99 => :use(1, feature)
       100..=102 => :refund(u8(rng.below(3)))
+      103..=105 => :change(0, rng.below(13), rng.below(13))
       else => :use(0, feature)
     })
   }
@@ -101,7 +105,7 @@ fn position_of(which: u8, names: [Text]) -> Size { names.size - 1 - Int(which) %
 // Returns valid events, which start on 2027-01-01.
 pub fn events_from(steps: [Step]) -> List<Event> {
   var events = List<Event>(), uses = List<Text>(), day = date("2027-01-01")
-  var packs = List<Text>()
+  var allowances = List<Text>(), packs = List<Text>()
   for number, step in steps {
     name = "n{number}"
     month_end = day.year_month().last_day()
@@ -109,6 +113,7 @@ pub fn events_from(steps: [Step]) -> List<Event> {
       :subscribe(units, scope, rollover_cap) => {
         allowance = Allowance { name, units, features: scope.features(), rollover_cap }
         events.push(Event { day, action: :subscribe(allowance) })
+        allowances.push(name)
       }
       :trial(units, scope, life) => {
         events.push(Event { day, action: :give(grant(name, :trial, units, scope, day, life)) })
@@ -124,6 +129,11 @@ pub fn events_from(steps: [Step]) -> List<Event> {
       :correct(which, units) => if not uses.is_empty() {
         correction = Correction { name: uses[Int(which) % uses.size], units }
         events.push(Event { day, action: :correct(correction) })
+      }
+      :change(which, units, cap) => if not allowances.is_empty() {
+        changed = allowances[position_of(which, allowances)]
+        change = Change { name: changed, units, rollover_cap: cap else 0 }
+        events.push(Event { day, action: :change(change) })
       }
       :refund(which) => if not packs.is_empty() {
         events.push(Event { day, action: :refund(packs.remove(position_of(which, packs))) })

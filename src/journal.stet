@@ -104,6 +104,7 @@ fn play(edit wallet: Wallet, event: Event) {
     :give(grant) => wallet.give(grant)
     :use(usage) => wallet.pay(usage.feature, usage.units)
     :correct(_) => {}  // The use that it names has been mended.
+    :change(change) => wallet.change(change)
     :refund(name) => wallet.refund(name)
     :end_month => wallet.end_month()
   }

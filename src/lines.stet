@@ -1,6 +1,6 @@
 // How one event is written as a line of a log.
 import time { Date }
-import ./events { Action, Correction, Event, Usage }
+import ./events { Action, Change, Correction, Event, Usage }
 import ./grants { Allowance, Grant, Kind, Units }
 
 // A month end has no customer, since it's for all of them.
@@ -59,9 +59,12 @@ fn Words.features(edit self) -> List<Text> {
   features
 }
 
+fn Words.rollover_cap(edit self) -> Units {
+  if @skip("rollover") { @units() } else { 0 }
+}
+
 fn Words.allowance(edit self, take name: Text, units: Units) -> Allowance {
-  rollover_cap = if @skip("rollover") { @units() } else { 0 }
-  Allowance { name, units, rollover_cap, features: @features() }
+  Allowance { name, units, rollover_cap: @rollover_cap(), features: @features() }
 }
 
 fn Words.grant(edit self, take name: Text, kind: Kind, units: Units, today: Date) -> Grant {
@@ -81,10 +84,10 @@ fn Words.usage(edit self, take name: Text, units: Units) -> Usage {
   Usage { name, feature, units }
 }
 
-type Verb = allowance | trial | pack | use | correct | refund
+type Verb = allowance | trial | pack | use | correct | change | refund
 
 fn Words.customer_line(edit self, day: Date) -> Line {
-  expected = "allowance, trial, pack, use, correct, refund or month-end"
+  expected = "allowance, trial, pack, use, correct, change, refund or month-end"
   word = @next(expected)
   verb = Verb.from_name(word) else fail unexpected(expected, word)
   customer = @next("a customer")
@@ -95,6 +98,7 @@ fn Words.customer_line(edit self, day: Date) -> Line {
     :pack => :give(@grant(name, :pack, @units(), day))
     :use => :use(@usage(name, @units()))
     :correct => :correct(Correction { name, units: @units() })
+    :change => :change(Change { name, units: @units(), rollover_cap: @rollover_cap() })
     :refund => :refund(name)
   }
 
@@ -149,7 +153,7 @@ pub fn parse(bytes: [u8]) -> Line? {
 pub fn format(customer: Str, event: Event) -> Text {
   rest = match event.action {
     :subscribe(terms) => {
-      rollover = if terms.rollover_cap > 0 { " rollover {terms.rollover_cap}" } else { "" }
+      rollover = capped_at(terms.rollover_cap)
       "allowance {customer} {terms.name} {terms.units}{rollover}{limited_to(terms.features)}"
     }
     :give(grant) => {
@@ -158,11 +162,18 @@ pub fn format(customer: Str, event: Event) -> Text {
     }
     :use(usage) => "use {customer} {usage.name} {usage.units} of {usage.feature}"
     :correct(correction) => "correct {customer} {correction.name} {correction.units}"
+    :change(change) => {
+      "change {customer} {change.name} {change.units}{capped_at(change.rollover_cap)}"
+    }
     :refund(name) => "refund {customer} {name}"
     :end_month => "month-end"
   }
 
   "{event.day} {rest}"
+}
+
+fn capped_at(cap: Units) -> Text {
+  if cap > 0 { " rollover {cap}" } else { "" }
 }
 
 fn limited_to(features: [Text]) -> Text {

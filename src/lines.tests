@@ -44,6 +44,7 @@ test "a bad line is refused with its reason" {
   expect refusal("2027-01-01 use a u 1 of f,g") == `expected one feature, but found "f,g"`
   expect refusal("2027-01-01 allowance a b 1 for f,").starts_with("expected features")
   expect refusal("2027-01-02 pack a p 1 until 2027-01-01") == "the pack expires before it's given"
+  expect refusal("2027-01-01 change a b 1 for f") == `expected the end of the line, but found "for"`
   expect refusal("2027-01-01 refund a p 5") == `expected the end of the line, but found "5"`
   expect refusal("2027-01-31 month-end a") == `expected the end of the line, but found "a"`
 }

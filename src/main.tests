@@ -394,3 +394,87 @@ test "an allowance can't be refunded" with scenarios {
       stderr: "allowance: line 2: only a pack can be refunded, and not the allowance \"base\"\n",
     }
 }
+
+test "an allowance gives the most units that were in force in the month" with scenarios {
+  log = [
+    "2027-01-01 allowance acme base 100",
+    "2027-01-05 use acme u1 130 of api",
+    "2027-01-10 change acme base 300",
+    "2027-01-12 use acme u2 50 of api",
+    "2027-01-15 change acme base 50",
+    "2027-01-16 change acme base 320",
+    "2027-01-20 change acme base 80",
+    "2027-01-31 month-end",
+    "2027-02-03 change acme base 90",
+  ]
+  stdout = """
+    acme: the holdings never differ.
+
+      The log's bills, in excess units:
+        month           old  new
+        2027-01          30   30
+        not billed yet    0    0
+
+      After line 9, this customer's last:
+        grant  kind       pays for  last day    old  new
+        base   allowance  anything  2027-02-28   90   90
+
+        meter  granted  used  expired  remaining
+        old        410   150      170         90
+        new        410   150      170         90
+
+    The meters agree on 1 customer.
+
+    """
+  expect run_on(log, "--all") == CommandResult { stdout }
+}
+
+test "a changed allowance has its new cap at once, and keeps its features and its age"
+    with scenarios {
+  log = [
+    "2027-01-01 allowance birch base 100 rollover 50 for search",
+    "2027-01-20 change birch base 40 rollover 70",
+    "2027-01-31 month-end",
+    "2027-02-01 allowance acme first 10",
+    "2027-02-01 allowance acme second 10",
+    "2027-02-02 use acme u1 12 of api",
+    "2027-02-03 change acme first 30",
+    "2027-02-04 use acme u2 15 of api",
+  ]
+  stdout = """
+    birch: the holdings never differ.
+
+      The log's bills, in excess units:
+        month           old  new
+        2027-01           0    0
+        not billed yet    0    0
+
+      After line 3, this customer's last:
+        grant  kind       pays for  last day    old  new
+        base   rollover   search    2027-02-28   70   70
+        base   allowance  search    2027-02-28   40   40
+
+        meter  granted  used  expired  remaining
+        old        140     0       30        110
+        new        140     0       30        110
+
+    acme: the holdings never differ.
+
+      The log's bills, in excess units:
+        month           old  new
+        not billed yet    0    0
+
+      After line 8, this customer's last:
+        grant   kind       pays for  last day    old  new
+        first   allowance  anything  2027-02-28    5    5
+        second  allowance  anything  2027-02-28    8    8
+
+        meter  granted  used  expired  remaining
+        old         40    27        0         13
+        new         40    27        0         13
+
+    The meters agree on 2 customers.
+
+    """
+  expect run_on(log, "--all") == CommandResult { stdout }
+}

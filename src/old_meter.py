@@ -26,6 +26,8 @@ class OldAccount:
                 self.account.record_usage(event.day, usage.name, usage.feature, usage.units)
             case Action.correct(correction):
                 self.account.correct_usage(event.day, correction.name, correction.units)
+            case Action.change(change):
+                self.account.change_plan(event.day, change.name, change.units, change.rollover_cap)
             case Action.refund(name):
                 self.account.refund_pack(event.day, name)
             case Action.end_month:

@@ -23,6 +23,20 @@ test "the old meter draws by kind and then by age, whatever expires first" {
     == ["older 7", "newer 10"]
 }
 
+test "an allowance that had run out keeps its age when it's raised" {
+  meter = fed(events_in([
+    "2027-01-01 allowance a first 10 rollover 4",
+    "2027-01-01 allowance a second 10 for search",
+    "2027-01-01 allowance a third 10",
+    "2027-01-01 allowance a fourth 10",
+    "2027-01-31 month-end",
+    "2027-02-01 use a u 22 of api",
+    "2027-02-02 change a third 15",
+  ]))
+  expect meter.statement().grants.map(grant => "{grant.name} {grant.left}")
+    == ["second 10", "third 5", "fourth 8", "first 4"]
+}
+
 test "the old meter loses no unit, and charges no excess beside an eligible grant" (
   steps: List<Step>,
 ) {

@@ -1,8 +1,8 @@
 // The new meter's rules, as terms for claims. None of this runs, and it's kept apart from the code
 // that it judges, so that one slip can't change both.
 import time { Date }
-import ./events { Event, Usage }
-import ./grants { Allowance, Grant, Kind, Units }
+import ./events { Change, Event, Usage }
+import ./grants { Allowance, Grant, Kind, Subscription, Units }
 import ./wallet { Wallet }
 
 // All that one event may do to a wallet. A correction only moves it on to its day: the rest of what
@@ -20,8 +20,9 @@ spec fn holds_rightly(before: Wallet, event: Event, after: Wallet) -> Bool {
       and soonest_pays_first(held, usage.feature, after.grants)
       and (after.excess == before.excess or none_left_for(after.grants, usage.feature))
     :correct(_) => after.grants == held
+    :change(change) => changes(held, before.subscriptions, change, event.day, after.grants)
     :refund(name) => after.grants == without(held, name, :pack)
-    :end_month => renews(held, before.allowances, after.today, after.grants)
+    :end_month => renews(held, after.subscriptions, after.today, after.grants)
   }
 }
 
@@ -30,7 +31,8 @@ spec fn counts_rightly(before: Wallet, event: Event, after: Wallet) -> Bool {
   granted = match event.action {
     :subscribe(allowance) => allowance.units
     :give(grant) => grant.left
-    :end_month => before.allowances.sum(allowance => allowance.units)
+    :change(change) => raise(before.subscriptions, change)
+    :end_month => after.subscriptions.sum(subscription => subscription.terms.units)
     :use(_) | :correct(_) | :refund(_) => 0
   }
 
@@ -44,17 +46,65 @@ spec fn counts_rightly(before: Wallet, event: Event, after: Wallet) -> Bool {
     and after.used + after.excess == before.used + before.excess + units_used(event)
     and after.used >= before.used
     and after.excess >= before.excess
-    and after.allowances
-      == if event.action is :subscribe(allowance) {
-        before.allowances + [allowance]
-      } else {
-        before.allowances
-      }
+    and after.subscriptions == subscriptions_after(before.subscriptions, event)
     and if event.action is :end_month {
       starts_next_month(event.day, after.today) and after.earlier_excess == after.excess
     } else {
       after.today == event.day and after.earlier_excess == before.earlier_excess
     }
+}
+
+spec fn subscriptions_after(before: [Subscription], event: Event) -> [Subscription] {
+  match event.action {
+    :subscribe(allowance) => before + [begun(allowance)]
+    :change(change) => with_change(before, change)
+    :end_month => renewed(before)
+    :give(_) | :use(_) | :correct(_) | :refund(_) => before
+  }
+}
+
+// An allowance begins each of its months by giving the units that are then in force.
+pub spec fn begun(terms: Allowance) -> Subscription { Subscription { terms, given: terms.units } }
+
+pub spec fn renewed(subscriptions: [Subscription]) -> [Subscription] {
+  subscriptions.map(held => begun(held.terms))
+}
+
+spec fn position_of(subscriptions: [Subscription], name: Str) -> Int? {
+  subscriptions.find_where(held => held.terms.name == name)
+}
+
+// What an allowance has given in a month is the most units that have been in force for it.
+pub spec fn with_change(subscriptions: [Subscription], change: Change) -> [Subscription] {
+  at = position_of(subscriptions, change.name) else return subscriptions
+  held = subscriptions[at]
+  terms = Allowance { ..held.terms, units: change.units, rollover_cap: change.rollover_cap }
+  subscriptions.with_item_at(at, Subscription {
+    ..held,
+    terms,
+    given: max(held.given, change.units),
+  })
+}
+
+// The units that a change grants at once.
+pub spec fn raise(subscriptions: [Subscription], change: Change) -> Int {
+  at = position_of(subscriptions, change.name) else return 0
+  max(subscriptions[at].given, change.units) - subscriptions[at].given
+}
+
+// A change gives this month's grant the raise and the new cap, and touches no other grant.
+pub spec fn changes(
+  before: [Grant],
+  subscriptions: [Subscription],
+  change: Change,
+  day: Date,
+  after: [Grant],
+) -> Bool {
+  at = position_of(subscriptions, change.name) else return false
+  units = left_in(before, change.name, :allowance) + raise(subscriptions, change)
+  if not (0 <= units <= Int.max_value()) { return false }
+  terms = Allowance { ..subscriptions[at].terms, units, rollover_cap: change.rollover_cap }
+  is_permutation(after, without(before, change.name, :allowance) + [given_by(terms, day)])
 }
 
 pub spec fn units_used(event: Event) -> Int {
@@ -150,12 +200,12 @@ pub spec fn carried_into(grant: Grant, first_day: Date) -> Grant {
 // A month starts with what's carried into it and each allowance afresh, and with nothing else.
 pub spec fn renews(
   before: [Grant],
-  allowances: [Allowance],
+  subscriptions: [Subscription],
   first_day: Date,
   after: [Grant],
 ) -> Bool {
   carried = alive_on(before.map(grant => carried_into(grant, first_day)), first_day)
-  is_permutation(after, carried + allowances.map(allowance => given_by(allowance, first_day)))
+  is_permutation(after, carried + subscriptions.map(held => given_by(held.terms, first_day)))
 }
 
 // The units that a month end may cost a customer: those above a cap, or whose time is up.

@@ -111,7 +111,7 @@ test "an old meter that raises an error, or gives no bill, stops the run" {
 // Lines that come in any order, with few names, and with days around the calendar's last month end.
 type Day = early | month_end | next_month | calendar_end
 type Name = x | y
-type Verb = allowance | trial | pack | use | correct | refund | month_end
+type Verb = allowance | trial | pack | use | correct | change | refund | month_end
 data CarelessLine { day: Day, verb: Verb, customer: Name, name: Name, is_huge: Bool, until: Day }
 
 table date_of(day: Day) -> Str {
@@ -126,7 +126,7 @@ fn CarelessLine.written(self) -> Text {
   named = "{date_of(@day)} {@verb.name} {@customer.name} {@name.name}"
   start = "{named} {units}"
   match @verb {
-    :allowance => "{start} rollover 2"
+    :allowance | :change => "{start} rollover 2"
     :trial | :pack => "{start} until {date_of(@until)}"
     :use => "{start} of api"
     :correct => start

@@ -1,13 +1,14 @@
 // The new logic: one customer's credit, and the choice of which grant pays.
 import time { Date }
-import ./grants { Allowance, Grant, Kind, Total, Units }
+import ./events { Change }
+import ./grants { Allowance, Grant, Kind, Subscription, Total, Units }
 import ./rules
 
 pub type Wallet {
   pub readonly today: Date,
-  pub readonly grants: List<Grant> = [],  // In the order in which they pay.
-  pub readonly allowances: List<Allowance> = [],
-  pub readonly granted: Total = 0,  // Refunded units come off this.
+  pub readonly grants: List<Grant> = [],                // In the order in which they pay.
+  pub readonly subscriptions: List<Subscription> = [],  // Oldest first.
+  pub readonly granted: Total = 0,                      // Refunded units come off this.
   pub readonly refunded: Total = 0,
   pub readonly used: Total = 0,  // Usage that grants paid for.
   pub readonly expired: Total = 0,
@@ -29,7 +30,7 @@ spec fn is_soonest_first(grants: [Grant]) -> Bool {
 }
 
 pub fn Wallet.new(today: Date) -> Wallet {
-  claim result.today == today and result.grants.is_empty() and result.allowances.is_empty()
+  claim result.today == today and result.grants.is_empty() and result.subscriptions.is_empty()
   claim result.granted == 0 and result.used == 0 and result.expired == 0 and result.excess == 0
   claim result.refunded == 0
 
@@ -60,12 +61,45 @@ pub fn Wallet.give(edit self, take grant: Grant) {
 // Gives this month's units in full, however little of the month is left.
 pub fn Wallet.subscribe(edit self, take allowance: Allowance) {
   claim is_permutation(@grants, old @grants + [rules.given_by(old allowance, @today)])
-  claim @allowances == old @allowances + [old allowance]
+  claim @subscriptions == old @subscriptions + [rules.begun(old allowance)]
   claim @granted == old @granted + (old allowance).units
   claim @used == old @used and @expired == old @expired and @excess == old @excess
 
   @give(allowance.grant_on(@today))
-  @allowances.push(allowance)
+  @subscriptions.push(Subscription { terms: allowance, given: allowance.units })
+}
+
+// The new cap applies at once. So do the new units, if they're more than this month has given.
+pub fn Wallet.change(edit self, change: Change) {
+  claim rules.changes(old @grants, old @subscriptions, change, @today, @grants)
+  claim @subscriptions == rules.with_change(old @subscriptions, change)
+  claim @granted == old @granted + rules.raise(old @subscriptions, change)
+
+  // A change never costs the customer a unit that they hold, nor pays for an earlier use.
+  claim @grants.sum(grant => grant.left) >= (old @grants).sum(grant => grant.left)
+  claim @used == old @used and @expired == old @expired and @excess == old @excess
+
+  at = @subscriptions.find_where(held => held.terms.name == change.name)
+    else panic("a change names an allowance")
+  edit subscription = @subscriptions[at]
+  raise = max(change.units - subscription.given, 0)
+  subscription.given += raise
+  subscription.terms.units = change.units
+  subscription.terms.rollover_cap = change.rollover_cap
+
+  // This month's grant is made anew, since it's been forgotten if it ran out.
+  left = withdraw(edit @grants, change.name, :allowance) + raise
+  @grants.push(Grant { ..subscription.terms.grant_on(@today), left: Int(left) })
+  @granted += raise
+  sort_allowances_by_age(edit @grants, @subscriptions)
+  sort_for_paying(edit @grants)
+}
+
+// Only a grant's place in the list tells sort_for_paying its age, and a changed one has lost that.
+fn sort_allowances_by_age(edit grants: List<Grant>, oldest_first: [Subscription]) {
+  var ranks = Map<Text, Size>()
+  for rank, subscription in oldest_first { ranks[subscription.terms.name] = rank }
+  grants.sort_by(grant => if grant.kind is :allowance { ranks[grant.name] } else { 0 })
 }
 
 // Takes back what's left of a pack, which is nothing if it's no longer held.
@@ -140,8 +174,9 @@ pub fn Wallet.pay(edit self, feature: Str, units: Units) {
 // Ends today's month, and starts the next with its rollover and fresh allowances.
 pub fn Wallet.end_month(edit self) {
   claim rules.starts_next_month(old @today, @today)
-  claim rules.renews(old @grants, @allowances, @today, @grants)
-  claim @granted == old @granted + @allowances.sum(allowance => allowance.units)
+  claim @subscriptions == rules.renewed(old @subscriptions)
+  claim rules.renews(old @grants, @subscriptions, @today, @grants)
+  claim @granted == old @granted + @subscriptions.sum(held => held.terms.units)
 
   // No unit is written off that the customer was entitled to keep.
   claim @expired == old @expired + (old @grants).sum(grant => rules.forfeited(grant, @today))
@@ -155,27 +190,28 @@ pub fn Wallet.end_month(edit self) {
   prove is_permutation(rules.alive_on(@grants, first_day), rules.alive_on(rolled, first_day))
   proof rules.forfeits_add_up(old @grants, first_day)
   @advance(next.first_day())
+  for edit subscription in @subscriptions { subscription.given = subscription.terms.units }
   @renew()
 }
 
 fn Wallet.renew(edit self) {
   claim is_permutation(
     @grants,
-    old @grants + @allowances.map(terms => rules.given_by(terms, @today)),
+    old @grants + @subscriptions.map(held => rules.given_by(held.terms, @today)),
   )
-  claim @granted == old @granted + @allowances.sum(allowance => allowance.units)
+  claim @granted == old @granted + @subscriptions.sum(held => held.terms.units)
   claim identical(self, Wallet { ..old self, grants: @grants, granted: @granted })
 
-  for at, allowance in copy @allowances {
+  for at, subscription in copy @subscriptions {
     invariant is_permutation(
       @grants,
-      old @grants + @allowances[..at].map(terms => rules.given_by(terms, @today)),
+      old @grants + @subscriptions[..at].map(held => rules.given_by(held.terms, @today)),
     )
 
-    @give(allowance.grant_on(@today))
-    prove @allowances[..at + 1].map(terms => rules.given_by(terms, @today))
-      == @allowances[..at].map(terms => rules.given_by(terms, @today))
-        + [rules.given_by(allowance, @today)]
+    @give(subscription.terms.grant_on(@today))
+    prove @subscriptions[..at + 1].map(held => rules.given_by(held.terms, @today))
+      == @subscriptions[..at].map(held => rules.given_by(held.terms, @today))
+        + [rules.given_by(subscription.terms, @today)]
   }
 }
 

@@ -98,3 +98,26 @@ test "a pack that ends with the month pays before an allowance that can roll ove
   wallet.pay("api", 10)
   expect wallet.summary() == "pack=0 base=100"
 }
+
+test "a new cap moves an allowance in the paying order at once, and it keeps its age" {
+  var wallet = Wallet(date("2027-01-20"))
+  for name in ["a", "b", "c"] {
+    wallet.subscribe(Allowance { name, units: 1, features: [], rollover_cap: 0 })
+  }
+
+  for name in ["b", "a"] { wallet.change(Change { name, units: 1, rollover_cap: 1 }) }
+  expect wallet.summary() == "c=1 a=1 b=1"
+  wallet.change(Change { name: "b", units: 1, rollover_cap: 0 })
+  expect wallet.summary() == "b=1 c=1 a=1"
+}
+
+test "a change leaves rollover alone, however large it is" {
+  var wallet = subscribed(rollover_cap: 50)
+  wallet.end_month()
+  most = Int.max_value()
+  for units in [most, 0, most] {
+    wallet.change(Change { name: "base", units, rollover_cap: 0 })
+  }
+
+  expect wallet.kinds() == "allowance={most} until 2027-02-28, rollover=50 until 2027-02-28"
+}
