@@ -14,7 +14,7 @@ ENTRIES_PER_PAGE = 32
 # A grant with no features pays for any.
 Grant = namedtuple("Grant", "name kind features last_day left rollover_cap")
 # A plan's `given` is what it has given so far this month.
-Plan = namedtuple("Plan", "name units features rollover_cap given", defaults=[0])
+Plan = namedtuple("Plan", "name units features rollover_cap given is_canceled", defaults=[0, False])
 Bill = namedtuple("Bill", "excess adjustment refunded")
 
 
@@ -73,6 +73,14 @@ class Books:
         index = sum(grant.kind == "allowance" and grant.name in older for grant in self.grants)
         self.grants.insert(index, Grant(name, "allowance", plan.features, end_of_month(day), left, rollover_cap))
 
+    def cancel(self, day, name):
+        """A trial stops at once. A plan is kept until the month ends, so that it still has its age."""
+        if name in self.plans:
+            self.change_plan(day, name, 0, 0)
+            self.plans[name] = self.plans[name]._replace(is_canceled=True)
+        else:
+            self.expired += self.withdraw(name, "trial")
+
     def refund_pack(self, _day, name):
         left = self.withdraw(name, "pack")
         self.granted -= left
@@ -118,6 +126,7 @@ class Books:
                 self.expired += grant.left - kept
                 self.grants[index] = Grant(grant.name, "rollover", grant.features, end_of_month(first_day), kept, 0)
         self.expire(first_day)
+        self.plans = {name: plan for name, plan in self.plans.items() if not plan.is_canceled}
         for plan in self.plans.values():
             self.renew(first_day, plan)
 
@@ -162,6 +171,9 @@ class Meter:
 
     def change_plan(self, day, name, units, rollover_cap):
         self._record(day, Books.change_plan, name, units, rollover_cap)
+
+    def cancel(self, day, name):
+        self._record(day, Books.cancel, name)
 
     def refund_pack(self, day, name):
         self._record(day, Books.refund_pack, name)

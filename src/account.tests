@@ -93,6 +93,16 @@ fn Model.change(edit self, change: Change, day: Date) {
   }
 }
 
+fn Model.cancel(edit self, name: Str) {
+  @monthly.retain((each, _) => each != name)
+  for edit token in @tokens {
+    if token.name == name { token.cap = 0 }
+  }
+
+  @expired += @tokens.count(token => token.name == name and token.kind is :trial)
+  @tokens.retain(token => token.name != name or token.kind is not :trial)
+}
+
 fn Model.refund(edit self, name: Str) {
   while @tokens.find_where(token => token.name == name) is some(at) {
     _ = @tokens.remove(at)
@@ -148,6 +158,7 @@ fn model_of(events: [Event]) -> Model {
       }
       :correct(_) => {}
       :change(change) => model.change(change, event.day)
+      :cancel(name) => model.cancel(name)
       :refund(name) => model.refund(name)
       :end_month => model.end_month(event.day)
     }

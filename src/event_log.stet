@@ -13,7 +13,7 @@ pub type Customer {
 }
 
 // A grant stays open here even once it's used up or expired, since only the meters know that.
-type Standing = open(Kind) | refunded
+type Standing = open(Kind) | canceled | refunded
 
 pub type EventLog {
   pub readonly customers: Map<Text, Customer> = Map(),
@@ -66,6 +66,10 @@ fn Customer.check_names(edit self, action: Action) {
       fail BadLine { reason: "this customer has no earlier use named \"{correction.name}\"" }
     }
     :change(change) => @check_open(change.name, [:allowance], "only an allowance can be changed")
+    :cancel(name) => {
+      @check_open(name, [:allowance, :trial], "only an allowance or a trial can be canceled")
+      @grants[name] = :canceled
+    }
     :refund(name) => {
       @check_open(name, [:pack], "only a pack can be refunded")
       @grants[name] = :refunded
@@ -87,6 +91,7 @@ fn name_taken(what: Str, name: Str) -> BadLine {
 fn Customer.check_open(self, name: Str, kinds: [Kind], rule: Str) {
   reason = match @grants.get(name) {
     none => "this customer has no earlier grant named \"{name}\""
+    some(:canceled) => "\"{name}\" has already been canceled"
     some(:refunded) => "\"{name}\" has already been refunded"
     some(:open(kind)) if kinds.has(kind) => return
     some(:open(kind)) => "{rule}, and not the {kind.name} \"{name}\""

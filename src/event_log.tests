@@ -72,6 +72,19 @@ test "a change names one of its customer's allowances" {
     == `only an allowance can be changed, and not the pack "extra"`
 }
 
+test "a cancellation names one of its customer's allowances or trials, once" {
+  name = each("base", "welcome")
+  cancel = "cancel a {name}"
+  expect refusal_after_grants([cancel]) == "accepted"
+  expect refusal_after_grants([cancel, cancel]) == "\"{name}\" has already been canceled"
+  expect refusal_after_grants([cancel, "allowance a {name} 1"])
+    == "this customer already has a grant named \"{name}\""
+  expect refusal_after_grants(["cancel b base"])
+    == `this customer has no earlier grant named "base"`
+  expect refusal_after_grants(["cancel a extra"])
+    == `only an allowance or a trial can be canceled, and not the pack "extra"`
+}
+
 test "a refund names one of its customer's packs, once" {
   refund = "refund a extra"
   expect refusal_after_grants([refund]) == "accepted"

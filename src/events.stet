@@ -10,6 +10,7 @@ pub type Action =
   | use(Usage)
   | correct(Correction)
   | change(Change)
+  | cancel(name: Text)  // It names an allowance or a trial.
   | refund(name: Text)  // It names a pack.
   | end_month
 

@@ -25,6 +25,7 @@ pub data Allowance { name: Text, units: Units, features: List<Text>, rollover_ca
 pub data Subscription {
   terms: Allowance,
   given: Units,  // What it has given so far this month.
+  is_canceled: Bool = false,
 }
 
 pub fn Allowance.grant_on(self, day: Date) -> Grant {

@@ -16,6 +16,8 @@ pub type Step =
   | use(Amount, Feature)
   | correct(which: u8, Amount)
   | change(which: u8, Amount, cap: Amount?)
+  | cancel_allowance(which: u8)
+  | cancel_trial(which: u8)
   | refund(which: u8)
   | wait_ten_days
   | end_month
@@ -57,8 +59,8 @@ pub fn many_steps(seed: u64) -> List<Step> {
     (units, cap) = (rng.below(13), rng.below(13))
     scope = Scope { api: rng.below(3) == 0, export: rng.below(3) == 0, search: rng.below(3) == 0 }
     life = Lifetime.all[rng.below(Lifetime.all.size)]
-    steps.push(match rng.below(46) {
-      0 => :subscribe(units, scope, cap)
+    steps.push(match rng.below(49) {
+      0 | 26 => :subscribe(units, scope, cap)
       1..=4 => :trial(units, scope, life)
       5..=8 => :pack(units, scope, life)
       9..=13 => :correct(u8(rng.below(256)), units)
@@ -67,6 +69,8 @@ pub fn many_steps(seed: u64) -> List<Step> {
       20..=21 => :refund(u8(rng.below(3)))
       22..=23 => :change(u8(rng.below(256)), units, cap)
       24..=25 => :change(u8(rng.below(256)), units, none)
+      27 => :cancel_allowance(u8(rng.below(256)))
+      28 => :cancel_trial(u8(rng.below(3)))
       else => :use(units, Feature.all[rng.below(Feature.all.size)])
     })
   }
@@ -91,6 +95,7 @@ pub fn quiet_steps(seed: u64) -> List<Step> {
       18..=99 => :use(1, feature)
       100..=102 => :refund(u8(rng.below(3)))
       103..=105 => :change(0, rng.below(13), rng.below(13))
+      106 => :cancel_allowance(0)
       else => :use(0, feature)
     })
   }
@@ -105,7 +110,7 @@ fn position_of(which: u8, names: [Text]) -> Size { names.size - 1 - Int(which) %
 // Returns valid events, which start on 2027-01-01.
 pub fn events_from(steps: [Step]) -> List<Event> {
   var events = List<Event>(), uses = List<Text>(), day = date("2027-01-01")
-  var allowances = List<Text>(), packs = List<Text>()
+  var allowances = List<Text>(), trials = List<Text>(), packs = List<Text>()
   for number, step in steps {
     name = "n{number}"
     month_end = day.year_month().last_day()
@@ -117,6 +122,7 @@ pub fn events_from(steps: [Step]) -> List<Event> {
       }
       :trial(units, scope, life) => {
         events.push(Event { day, action: :give(grant(name, :trial, units, scope, day, life)) })
+        trials.push(name)
       }
       :pack(units, scope, life) => {
         events.push(Event { day, action: :give(grant(name, :pack, units, scope, day, life)) })
@@ -134,6 +140,13 @@ pub fn events_from(steps: [Step]) -> List<Event> {
         changed = allowances[position_of(which, allowances)]
         change = Change { name: changed, units, rollover_cap: cap else 0 }
         events.push(Event { day, action: :change(change) })
+      }
+      :cancel_allowance(which) => if not allowances.is_empty() {
+        canceled = allowances.remove(position_of(which, allowances))
+        events.push(Event { day, action: :cancel(canceled) })
+      }
+      :cancel_trial(which) => if not trials.is_empty() {
+        events.push(Event { day, action: :cancel(trials.remove(position_of(which, trials))) })
       }
       :refund(which) => if not packs.is_empty() {
         events.push(Event { day, action: :refund(packs.remove(position_of(which, packs))) })

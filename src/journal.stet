@@ -105,6 +105,7 @@ fn play(edit wallet: Wallet, event: Event) {
     :use(usage) => wallet.pay(usage.feature, usage.units)
     :correct(_) => {}  // The use that it names has been mended.
     :change(change) => wallet.change(change)
+    :cancel(name) => wallet.cancel(name)
     :refund(name) => wallet.refund(name)
     :end_month => wallet.end_month()
   }

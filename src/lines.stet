@@ -84,10 +84,10 @@ fn Words.usage(edit self, take name: Text, units: Units) -> Usage {
   Usage { name, feature, units }
 }
 
-type Verb = allowance | trial | pack | use | correct | change | refund
+type Verb = allowance | trial | pack | use | correct | change | cancel | refund
 
 fn Words.customer_line(edit self, day: Date) -> Line {
-  expected = "allowance, trial, pack, use, correct, change, refund or month-end"
+  expected = "allowance, trial, pack, use, correct, change, cancel, refund or month-end"
   word = @next(expected)
   verb = Verb.from_name(word) else fail unexpected(expected, word)
   customer = @next("a customer")
@@ -99,6 +99,7 @@ fn Words.customer_line(edit self, day: Date) -> Line {
     :use => :use(@usage(name, @units()))
     :correct => :correct(Correction { name, units: @units() })
     :change => :change(Change { name, units: @units(), rollover_cap: @rollover_cap() })
+    :cancel => :cancel(name)
     :refund => :refund(name)
   }
 
@@ -165,6 +166,7 @@ pub fn format(customer: Str, event: Event) -> Text {
     :change(change) => {
       "change {customer} {change.name} {change.units}{capped_at(change.rollover_cap)}"
     }
+    :cancel(name) => "cancel {customer} {name}"
     :refund(name) => "refund {customer} {name}"
     :end_month => "month-end"
   }

@@ -478,3 +478,47 @@ test "a changed allowance has its new cap at once, and keeps its features and it
     """
   expect run_on(log, "--all") == CommandResult { stdout }
 }
+
+test "a canceled allowance pays until its month ends, and a trial stops at once" with scenarios {
+  log = [
+    "2027-01-01 allowance acme base 100 rollover 50",
+    "2027-01-02 trial acme welcome 40 until 2027-03-31 for search",
+    "2027-01-31 month-end",
+    "2027-02-03 cancel acme base",
+    "2027-02-10 use acme u1 120 of api",
+    "2027-02-28 month-end",
+    "2027-03-02 use acme u2 15 of search",
+    "2027-03-02 cancel acme welcome",
+    "2027-03-02 use acme u3 10 of search",
+  ]
+  stdout = """
+    acme: the holdings never differ.
+
+      The log's bills, in excess units:
+        month           old  new
+        2027-01           0    0
+        2027-02           0    0
+        not billed yet   10   10
+
+      After line 9, this customer's last:
+        grant  kind  pays for  last day  old  new
+
+        meter  granted  used  expired  remaining
+        old        240   135      105          0
+        new        240   135      105          0
+
+    The meters agree on 1 customer.
+
+    """
+  expect run_on(log, "--all") == CommandResult { stdout }
+}
+
+test "a canceled allowance can't be changed" with scenarios {
+  log = [
+    "2027-01-01 allowance acme base 100",
+    "2027-01-05 cancel acme base",
+    "2027-01-06 change acme base 200",
+  ]
+  stderr = "allowance: line 3: \"base\" has already been canceled\n"
+  expect run_on(log) == CommandResult { exit_code: 2, stderr }
+}

@@ -28,6 +28,8 @@ class OldAccount:
                 self.account.correct_usage(event.day, correction.name, correction.units)
             case Action.change(change):
                 self.account.change_plan(event.day, change.name, change.units, change.rollover_cap)
+            case Action.cancel(name):
+                self.account.cancel(event.day, name)
             case Action.refund(name):
                 self.account.refund_pack(event.day, name)
             case Action.end_month:

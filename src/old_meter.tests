@@ -156,6 +156,33 @@ fn expect_apart(past: [Step], our_future: [Step], their_future: [Step]) {
   }
 }
 
+test "in both meters, an allowance gives the most units in force in each month" (seed: u64) {
+  // With no other grants and no uses, all that an allowance has given this month is still there.
+  steps = many_steps(seed).filter(step => step is not :trial(_, _, _) | :pack(_, _, _) | :use(_, _))
+  var older = OldAccount.open(), newer = Account.open(date("2027-01-01"))
+  var in_force = Map<Text, Int>(), most = Map<Text, Int>(), in_earlier_months = 0
+  for event in events_from(steps) {
+    match event.action {
+      :subscribe(terms) => in_force[terms.name] = terms.units
+      :change(change) => in_force[change.name] = change.units
+      :cancel(name) => _ = in_force.swap_remove(name)
+      :end_month => in_earlier_months += replace(edit most, Map()).values().sum()
+      else => panic("no other step makes an event")
+    }
+
+    for name, units in in_force {
+      if units > (most.get(name) else 0) { most[name] = units }
+    }
+
+    expect older.apply(event) == newer.apply(event)
+    for statement in [older.statement(), newer.statement()] {
+      given = statement.grants.filter(grant => grant.kind is :allowance)
+      expect Map.of(given, grant => (grant.name, Int(grant.left))) == most
+      expect statement.granted == in_earlier_months + most.values().sum()
+    }
+  }
+}
+
 // When each use is of nothing or empties every eligible grant, there's no choice to make.
 test "the two meters differ in nothing but their choice of grant" (steps: List<Step>) {
   expect_agreement(steps)

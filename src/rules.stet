@@ -21,6 +21,7 @@ spec fn holds_rightly(before: Wallet, event: Event, after: Wallet) -> Bool {
       and (after.excess == before.excess or none_left_for(after.grants, usage.feature))
     :correct(_) => after.grants == held
     :change(change) => changes(held, before.subscriptions, change, event.day, after.grants)
+    :cancel(name) => cancels(held, before.subscriptions, name, event.day, after.grants)
     :refund(name) => after.grants == without(held, name, :pack)
     :end_month => renews(held, after.subscriptions, after.today, after.grants)
   }
@@ -33,12 +34,15 @@ spec fn counts_rightly(before: Wallet, event: Event, after: Wallet) -> Bool {
     :give(grant) => grant.left
     :change(change) => raise(before.subscriptions, change)
     :end_month => after.subscriptions.sum(subscription => subscription.terms.units)
-    :use(_) | :correct(_) | :refund(_) => 0
+    :use(_) | :correct(_) | :cancel(_) | :refund(_) => 0
   }
 
   refunded = if event.action is :refund(name) { left_in(held, name, :pack) } else { 0 }
-  expired = before.grants.sum(grant => lapsed(grant, event.day))
-    + if event.action is :end_month { held.sum(grant => forfeited(grant, after.today)) } else { 0 }
+  expired = before.grants.sum(grant => lapsed(grant, event.day)) + match event.action {
+    :cancel(name) => cut_short(held, before.subscriptions, name)
+    :end_month => held.sum(grant => forfeited(grant, after.today))
+    else => 0
+  }
 
   after.granted == before.granted + granted - refunded
     and after.refunded == before.refunded + refunded
@@ -58,6 +62,7 @@ spec fn subscriptions_after(before: [Subscription], event: Event) -> [Subscripti
   match event.action {
     :subscribe(allowance) => before + [begun(allowance)]
     :change(change) => with_change(before, change)
+    :cancel(name) => with_canceled(before, name)
     :end_month => renewed(before)
     :give(_) | :use(_) | :correct(_) | :refund(_) => before
   }
@@ -67,7 +72,7 @@ spec fn subscriptions_after(before: [Subscription], event: Event) -> [Subscripti
 pub spec fn begun(terms: Allowance) -> Subscription { Subscription { terms, given: terms.units } }
 
 pub spec fn renewed(subscriptions: [Subscription]) -> [Subscription] {
-  subscriptions.map(held => begun(held.terms))
+  subscriptions.filter(held => not held.is_canceled).map(held => begun(held.terms))
 }
 
 spec fn position_of(subscriptions: [Subscription], name: Str) -> Int? {
@@ -105,6 +110,31 @@ pub spec fn changes(
   if not (0 <= units <= Int.max_value()) { return false }
   terms = Allowance { ..subscriptions[at].terms, units, rollover_cap: change.rollover_cap }
   is_permutation(after, without(before, change.name, :allowance) + [given_by(terms, day)])
+}
+
+// A canceled allowance keeps this month's units, gets no more, and rolls none over.
+spec fn to_nothing(name: Str) -> Change { Change { name, units: 0, rollover_cap: 0 } }
+
+pub spec fn with_canceled(subscriptions: [Subscription], name: Str) -> [Subscription] {
+  at = position_of(subscriptions, name) else return subscriptions
+  changed = with_change(subscriptions, to_nothing(name))
+  changed.with_item_at(at, Subscription { ..changed[at], is_canceled: true })
+}
+
+pub spec fn cancels(
+  before: [Grant],
+  subscriptions: [Subscription],
+  name: Str,
+  day: Date,
+  after: [Grant],
+) -> Bool {
+  if position_of(subscriptions, name) is none { return after == without(before, name, :trial) }
+  changes(before, subscriptions, to_nothing(name), day, after)
+}
+
+// The units that expire at a cancellation. Only a trial's do.
+pub spec fn cut_short(grants: [Grant], subscriptions: [Subscription], name: Str) -> Int {
+  if position_of(subscriptions, name) is none { left_in(grants, name, :trial) } else { 0 }
 }
 
 pub spec fn units_used(event: Event) -> Int {

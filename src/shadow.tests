@@ -111,7 +111,7 @@ test "an old meter that raises an error, or gives no bill, stops the run" {
 // Lines that come in any order, with few names, and with days around the calendar's last month end.
 type Day = early | month_end | next_month | calendar_end
 type Name = x | y
-type Verb = allowance | trial | pack | use | correct | change | refund | month_end
+type Verb = allowance | trial | pack | use | correct | change | cancel | refund | month_end
 data CarelessLine { day: Day, verb: Verb, customer: Name, name: Name, is_huge: Bool, until: Day }
 
 table date_of(day: Day) -> Str {
@@ -130,7 +130,7 @@ fn CarelessLine.written(self) -> Text {
     :trial | :pack => "{start} until {date_of(@until)}"
     :use => "{start} of api"
     :correct => start
-    :refund => named
+    :cancel | :refund => named
     :month_end => "{date_of(@day)} month-end"
   }
 }

@@ -79,8 +79,7 @@ pub fn Wallet.change(edit self, change: Change) {
   claim @grants.sum(grant => grant.left) >= (old @grants).sum(grant => grant.left)
   claim @used == old @used and @expired == old @expired and @excess == old @excess
 
-  at = @subscriptions.find_where(held => held.terms.name == change.name)
-    else panic("a change names an allowance")
+  at = @find_subscription(change.name) else panic("a change names an allowance")
   edit subscription = @subscriptions[at]
   raise = max(change.units - subscription.given, 0)
   subscription.given += raise
@@ -95,11 +94,30 @@ pub fn Wallet.change(edit self, change: Change) {
   sort_for_paying(edit @grants)
 }
 
+fn Wallet.find_subscription(self, name: Str) -> Int? {
+  @subscriptions.find_where(held => held.terms.name == name)
+}
+
 // Only a grant's place in the list tells sort_for_paying its age, and a changed one has lost that.
 fn sort_allowances_by_age(edit grants: List<Grant>, oldest_first: [Subscription]) {
   var ranks = Map<Text, Size>()
   for rank, subscription in oldest_first { ranks[subscription.terms.name] = rank }
   grants.sort_by(grant => if grant.kind is :allowance { ranks[grant.name] } else { 0 })
+}
+
+// A trial stops at once. An allowance is kept until the month ends, so that it still has its age.
+pub fn Wallet.cancel(edit self, name: Str) {
+  claim rules.cancels(old @grants, old @subscriptions, name, @today, @grants)
+  claim @subscriptions == rules.with_canceled(old @subscriptions, name)
+  claim @expired == old @expired + rules.cut_short(old @grants, old @subscriptions, name)
+  claim @granted == old @granted and @used == old @used and @excess == old @excess
+
+  if @find_subscription(name) is some(at) {
+    @change(Change { name, units: 0, rollover_cap: 0 })
+    @subscriptions[at].is_canceled = true
+  } else {
+    @expired += withdraw(edit @grants, name, :trial)
+  }
 }
 
 // Takes back what's left of a pack, which is nothing if it's no longer held.
@@ -190,6 +208,7 @@ pub fn Wallet.end_month(edit self) {
   prove is_permutation(rules.alive_on(@grants, first_day), rules.alive_on(rolled, first_day))
   proof rules.forfeits_add_up(old @grants, first_day)
   @advance(next.first_day())
+  @subscriptions.retain(subscription => not subscription.is_canceled)
   for edit subscription in @subscriptions { subscription.given = subscription.terms.units }
   @renew()
 }

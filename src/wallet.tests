@@ -121,3 +121,14 @@ test "a change leaves rollover alone, however large it is" {
 
   expect wallet.kinds() == "allowance={most} until 2027-02-28, rollover=50 until 2027-02-28"
 }
+
+test "a canceled allowance keeps its age and its rollover, and both end with the month" {
+  var wallet = subscribed(rollover_cap: 50)
+  wallet.end_month()
+  wallet.subscribe(Allowance { name: "next", units: 5, features: [], rollover_cap: 0 })
+  wallet.cancel("base")
+  wallet.change(Change { name: "next", units: 7, rollover_cap: 0 })
+  expect wallet.summary() == "base=100 next=7 base=50"
+  wallet.end_month()
+  expect wallet.summary() == "next=7"
+}
