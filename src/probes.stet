@@ -27,14 +27,32 @@ pub fn nudges(statements: Statements, today: Date, features: [Text]) -> List<Pro
   var probes = List<Probe>()
   for at, grant in statements.older.grants {
     if grant.rollover_cap == 0 { continue }
-    for feature in features {
-      if not grant.covers(feature) { continue }
-      units = units_for(statements.older.grants[..at + 1], feature)
-      probes.push(Probe { day: today, feature, units })
-    }
+    probes.append(emptying(statements.older.grants, at, today, features))
   }
 
   probes
+}
+
+// Returns each use that would just empty, in one meter, a grant on which the two differ. The other
+// meter may by then have drawn on a grant with other terms.
+pub fn emptying_differences(statements: Statements, today: Date, features: [Text]) -> List<Probe> {
+  var probes = Set<Probe>()
+  (older, newer) = (statements.older.grants, statements.newer.grants)
+  shared = Set.of(older).intersection(Set.of(newer))
+  for grants in [older, newer] {
+    for at, grant in grants {
+      if not shared.has(grant) { probes.extend(emptying(grants, at, today, features)) }
+    }
+  }
+
+  probes.keys()
+}
+
+// The uses that would just empty one of a meter's grants: one for each feature that it covers.
+fn emptying(grants: [Grant], at: Size, day: Date, features: [Text]) -> List<Probe> {
+  features
+    .filter(feature => grants[at].covers(feature))
+    .map(feature => Probe { day, feature, units: units_for(grants[..at + 1], feature) })
 }
 
 // Today, and each later day of the month that follows an expiry.

@@ -20,7 +20,15 @@ pub fn find(meters: Meters, customer: Customer) -> Witness? {
   }
 
   // A rollover cap can wipe the difference out, unless an allowance is brought below it first.
-  for nudge in probes.nudges(meters.statements(), meters.today(), features) {
+  statements = meters.statements()
+  var nudges = probes.nudges(statements, meters.today(), features)
+
+  // A difference that arose under earlier terms may lie between grants that are now alike.
+  if customer.entries.any(entry => entry.event.action is :change(_) | :cancel(_) | :refund(_)) {
+    nudges.append(probes.emptying_differences(statements, meters.today(), features))
+  }
+
+  for nudge in nudges {
     var rehearsal = Rehearsal { meters: meters.fork() }
     rehearsal.use(nudge, customer)
     if by_waiting(rehearsal, customer, features) is some(found) { return found }

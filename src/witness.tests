@@ -1,5 +1,7 @@
-import ./helpers { Step, customer_with, events_from, events_in, many_steps }
+import time { Date }
+import ./helpers { Step, customer_with, date, events_from, events_in, many_steps }
 import ./lines
+import ./meters { Statements }
 import ./shadow { Outcome }
 
 fn outcome_of(events: [Event]) -> Outcome {
@@ -85,6 +87,51 @@ test "nothing is found if it could only show on a bill after the calendar's end"
   ]) == ["not found"]
 }
 
+test "the search keeps the terms in force at its line, and not earlier or later ones" {
+  expect found_for([
+    "2027-01-01 allowance a base 100",
+    "2027-01-01 allowance a gone 100",
+    "2027-01-01 pack a long 10 until 2027-12-31",
+    "2027-01-01 pack a short 10 until 2027-02-14",
+    "2027-01-02 change a base 7",
+    "2027-01-02 cancel a gone",
+    "2027-01-02 use a u 204 of api",
+    "2027-01-03 change a base 50",
+    "2027-01-03 refund a long",
+  ])
+    == [
+      "2027-01-31 month-end",
+      "2027-02-15 use a probe-1 17 of api",
+      "2027-02-28 month-end",
+      "old 4, new 0",
+    ]
+}
+
+// The new meter spared the allowance for a rollover that it then lost. Both grants now end
+// together.
+fn found_after_canceling(trial_units: Units) -> List<Text> {
+  trial = "2027-01-01 trial a welcome {trial_units} until 2027-06-30"
+  found_for([
+    "2027-01-01 allowance a base 10 rollover 10",
+    "2027-01-01 pack a extra 10 until 2027-01-31",
+    trial,
+    "2027-01-02 use a u 0 of api",
+    "2027-01-03 cancel a base",
+    "2027-01-04 correct a u 4",
+  ])
+}
+
+test "a difference between grants that are now alike shows only by way of a third" {
+  expect found_after_canceling(trial_units: 0) == ["not found"]
+  expect found_after_canceling(trial_units: 5) == [
+    "2027-01-04 use a probe-1 10 of api",
+    "2027-01-31 month-end",
+    "2027-02-01 use a probe-2 5 of api",
+    "2027-02-28 month-end",
+    "old 4, new 0",
+  ]
+}
+
 test "each difference gets further lines, which as a log give the bills that were reported" (
   steps: List<Step>,
 ) {
@@ -102,9 +149,39 @@ test "so does a difference that comes late in a long log" (seed: u64) {
 }
 
 fn expect_true_witness(steps: [Step]) {
-  events = events_from(steps)
+  events = events_from(each(copy steps, steps.filter(step => not alters_a_grant(step))))
   difference = shadow.run(customer_with(events) else return).difference else return
-  witness = difference.witness else panic("the search missed a difference")
-  continued = outcome_of(events[..difference.entry.line_number] + witness.events)
+  so_far = events[..difference.entry.line_number]
+  witness = difference.witness else return expect_made_alike(so_far)
+  continued = outcome_of(so_far + witness.events)
   expect continued.months.last()?.bills == witness.bills
+}
+
+fn alters_a_grant(step: Step) -> Bool {
+  step is :change(_, _, _) | :cancel_allowance(_) | :cancel_trial(_) | :refund(_)
+}
+
+// The search may only give up if a grant has been altered, and both meters are left with as many
+// units for the same features until the same days, before the month's end and after it.
+fn expect_made_alike(events: [Event]) {
+  expect events.any(event => event.action is :change(_) | :cancel(_) | :refund(_))
+  var meters = Meters.open(events[0].day)
+  for event in events { _ = meters.apply(event) }
+
+  month_end = meters.today().year_month().last_day()
+  expect_same_units(meters.statements(), month_end)
+  expect meters.apply(Event { day: month_end, action: :end_month }) is some(bills)
+    and not bills.differ()
+  expect_same_units(meters.statements(), date("9999-12-31"))
+}
+
+fn expect_same_units(statements: Statements, through: Date) {
+  var gaps = Map<(List<Text>, Date), Int>()
+  for (statement, sign) in [(statements.older, 1), (statements.newer, -1)] {
+    for grant in statement.grants {
+      gaps.get_or_insert((grant.features, min(grant.last_day, through)), 0) += sign * grant.left
+    }
+  }
+
+  expect gaps.all((_, gap) => gap == 0)
 }
