@@ -46,6 +46,16 @@ def random_batch(seed, order):
     return recorded + [f"{today} correct acme u{n} {units}" for n, units in corrected.items()], right
 
 
+def with_altered_grants(lines, uses):
+    """Spreads a few changes, a cancellation and a refund among a month-end batch's uses."""
+    lines = list(lines)
+    added = [f"change acme base {uses * 3 // 2} rollover 9", "change acme base 5", "refund acme extra", "cancel acme base"]
+    for number, line in enumerate(added, 1):
+        at = number * uses // 5
+        lines.insert(at, f"{lines[at].split()[0]} {line}")
+    return lines
+
+
 def closing_books(report):
     """Returns the part of a full report that has each meter's last holdings and totals."""
     return re.search(r"this customer's last:\n(.*)\nThe meters", report, re.S)[1]
@@ -72,10 +82,10 @@ def allowed_seconds(lines):
     return seconds / len(ordinary) * (len(lines) + replayed / LINES_REPLAYED_PER_LINE)
 
 
-def run_in_time(title, lines):
+def run_in_time(title, lines, limit=allowed_seconds):
     """Returns the report. The best of three times counts, since other scripts share the machine."""
     for _ in range(3):
-        allowed = allowed_seconds(lines)
+        allowed = limit(lines)
         report, seconds = run(lines)
         print(f"{title}: {seconds:.1f} s of {allowed:.1f} s allowed")
         if seconds <= allowed:
@@ -84,9 +94,13 @@ def run_in_time(title, lines):
 
 
 for uses, corrections, bill in [(3000, 3000, 2000), (50_000, 500, 74_500)]:
-    report = run_in_time(f"{corrections} of {uses} uses", month_end_batch(uses, corrections))
+    batch = month_end_batch(uses, corrections)
+    report = run_in_time(f"{corrections} of {uses} uses", batch)
     assert re.search(rf"2027-01 +{bill} +{bill}\n", report), report
     assert report.endswith("The meters agree on 1 customer.\n"), report
+
+    report = run_in_time("with grants altered", with_altered_grants(batch, uses), lambda _: 2 * run(batch)[1])
+    assert "refunded" in report and report.endswith("The meters agree on 1 customer.\n"), report
 
 ORDERS = {"oldest first": sorted, "newest first": lambda uses: sorted(uses, reverse=True), "in no order": list}
 for seed, (title, order) in enumerate(list(ORDERS.items()) * 2):

@@ -37,6 +37,26 @@ def random_log(seed, customers, days, lines_per_day, grant_share):
     return lines
 
 
+def with_altered_grants(seed, lines):
+    """Follows about 1 line in 5 with a change, a cancellation or a refund of one of its customer's grants."""
+    rng, altered, grants = random.Random(seed), [], {}
+    for line in lines:
+        altered.append(line)
+        if line.endswith("month-end"):
+            continue
+        day, verb, customer, name = line.split()[:4]
+        held = grants.setdefault(customer, {})
+        if verb in ("allowance", "trial", "pack"):
+            held[name] = verb
+        if held and rng.random() < 0.2:
+            name = rng.choice(list(held))
+            if held[name] == "allowance" and rng.random() < 0.8:
+                altered.append(f"{day} change {customer} {name} {rng.randrange(120)} rollover {rng.choice([0, 5, 50])}")
+            else:
+                altered.append(f"{day} {'refund' if held.pop(name) == 'pack' else 'cancel'} {customer} {name}")
+    return altered
+
+
 def run(lines):
     done = subprocess.run([os.environ["PROGRAM"]], input="\n".join(lines), capture_output=True, text=True)
     assert done.returncode == 1 and not done.stderr, (done.returncode, done.stderr)
@@ -61,3 +81,4 @@ def check(title, lines):
 
 check("many customers", random_log(1, 2000 * SCALE, 120, 400 * SCALE, grant_share=0.3))
 check("one busy customer", random_log(2, 1, 360, 10 * SCALE, grant_share=0.01 / SCALE))
+check("altered grants", with_altered_grants(3, random_log(3, 2000 * SCALE, 120, 400 * SCALE, grant_share=0.3)))
