@@ -100,6 +100,8 @@ fn Wallet.find_subscription(self, name: Str) -> Int? {
 
 // Only a grant's place in the list tells sort_for_paying its age, and a changed one has lost that.
 fn sort_allowances_by_age(edit grants: List<Grant>, oldest_first: [Subscription]) {
+  claim is_permutation(grants, old grants)
+
   var ranks = Map<Text, Size>()
   for rank, subscription in oldest_first { ranks[subscription.terms.name] = rank }
   grants.sort_by(grant => if grant.kind is :allowance { ranks[grant.name] } else { 0 })
@@ -137,6 +139,10 @@ pub fn Wallet.refund(edit self, name: Str) {
 
 // Removes a grant if it's held, and returns the units that it had left.
 fn withdraw(edit grants: List<Grant>, name: Str, kind: Kind) -> Total {
+  claim grants == rules.without(old grants, name, kind)
+  claim result == rules.left_in(old grants, name, kind)
+  claim result + grants.sum(grant => grant.left) == (old grants).sum(grant => grant.left)
+
   left = grants.sum(grant => if grant.is_named(name, kind) { Total(grant.left) } else { 0 })
   grants.retain(grant => not grant.is_named(name, kind))
   left
