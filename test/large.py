@@ -9,6 +9,7 @@ import re
 import subprocess
 import sys
 import time
+from collections import Counter
 from datetime import date, timedelta
 
 SCALE = int(sys.argv[1]) if len(sys.argv) > 1 else 1
@@ -63,13 +64,24 @@ def run(lines):
     return done.stdout
 
 
-def check(title, lines):
+def holds_alike(section):
+    """Returns whether both meters hold as many units for the same features until the same days."""
+    gaps = Counter()
+    for features, last_day, old, new in re.findall(r"(\S+) +([\d-]{10}) +(\d+) +(\d+) +\*", section):
+        gaps[features, last_day] += int(old) - int(new)
+    return bool(gaps) and not any(gaps.values())
+
+
+def check(title, lines, alters_grants=False):
     started = time.monotonic()
     report = run(lines)
     print(f"{title}: {len(lines)} lines in {time.monotonic() - started:.1f} s")
-    assert "No further usage was found" not in report
 
     sections = [text for text in re.split(r"\n(?=\S)", report) if "first differ" in text]
+    for section in [text for text in sections if "No further usage was found" in text]:
+        assert alters_grants and holds_alike(section), section
+        sections.remove(section)
+
     assert sections
     for section in sections[:: max(1, len(sections) // 10)]:
         customer, line_number = re.match(r"(\S+): .* line (\d+)", section).groups()
@@ -81,4 +93,5 @@ def check(title, lines):
 
 check("many customers", random_log(1, 2000 * SCALE, 120, 400 * SCALE, grant_share=0.3))
 check("one busy customer", random_log(2, 1, 360, 10 * SCALE, grant_share=0.01 / SCALE))
-check("altered grants", with_altered_grants(3, random_log(3, 2000 * SCALE, 120, 400 * SCALE, grant_share=0.3)))
+unaltered = random_log(3, 2000 * SCALE, 120, 400 * SCALE, grant_share=0.3)
+check("altered grants", with_altered_grants(3, unaltered), alters_grants=True)
