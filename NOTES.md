@@ -1,5 +1,13 @@
 # Notes
 
+## Open questions
+- Should holdings that no bill can tell apart count as a difference? A correction after a change or a
+  cancellation can leave the meters with the same total, split differently between grants that now
+  have the same features and last day. Rule 9 is kept, so it's reported, with exit code 1 and "No
+  further usage was found".
+- Should a cut or a cancellation on the 1st apply to that month? It doesn't, since the month end
+  has already given the old UNITS.
+
 ## Rules that must always hold
 1. No unit is lost or invented: units granted always equal units used, expired and remaining.
 2. Among my eligible grants, the one that expires soonest pays first. (The new meter only.)
@@ -32,8 +40,8 @@
   Otherwise it takes the one with the fewest features, then goes by the old meter's order.
 - An allowance that starts mid-month is given in full.
 - The units that a change adds pay only for later uses, like a new grant's.
-- A month begins with the UNITS that the last one ended with, so a cut on the 1st only shows in the
-  next month.
+- A month begins with the UNITS that the last one ended with, so a cut or a cancellation on the 1st
+  leaves that month's units.
 - A change can't say `for`. An allowance keeps its features and its age in both meters' paying orders,
   even if it had run out, or is canceled. Its latest cap decides whether it can roll over.
 - An allowance that's changed to 0 units isn't canceled, and can be raised again.

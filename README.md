@@ -1,6 +1,6 @@
 # Which Allowance Pays
 Before a billing system switches to new logic for drawing on credit, this command shadows the old
-one. It feeds a log of grants, usage, corrections and month ends to two meters:
+one. It feeds a log of grants, usage, corrections, plan changes, refunds and month ends to two meters:
 
 - **The old meter,** in Python (legacy/meter.py), draws by kind: allowances, rollover, trials, packs.
 - **The new meter,** in Stet (src/wallet.stet), draws from the eligible grant that expires soonest.
@@ -54,6 +54,9 @@ it, and exits with 2 without that.
     DATE pack      CUSTOMER NAME UNITS until DATE [for FEATURE,...]
     DATE use       CUSTOMER NAME UNITS of FEATURE
     DATE correct   CUSTOMER NAME UNITS
+    DATE change    CUSTOMER NAME UNITS [rollover CAP]
+    DATE cancel    CUSTOMER NAME
+    DATE refund    CUSTOMER NAME
     DATE month-end
 
 - Lines go in date order, and each month is ended on its last day before the next begins. Blank
@@ -64,7 +67,15 @@ it, and exits with 2 without that.
 - A grant pays through its `until` day, and for any feature unless it says `for`.
 - `correct` gives the units that the named use should have had. Everything since is paid for again,
   and a change to a month that's been billed is an adjustment on the next bill.
+- `change` gives an allowance new UNITS from next month on. If that's more than it has given this
+  month, the difference is granted at once. The new cap applies at once, and is 0 without `rollover`.
+- `cancel` stops a trial at once. An allowance pays until the month ends, with a cap of 0, and isn't
+  given again. Neither `change` nor `cancel` touches rollover that's already held.
+- `refund` takes back what's left of a pack. Those units come off the units granted.
+- Those three name an earlier grant of the right kind, which hasn't been canceled or refunded.
 - A bill counts excess units, which are those that no grant paid for. There are no prices.
+- Refunded units are a figure of their own, as in `5 (70 refunded)`. If a correction changes what a
+  refund took back, the next bill has the difference, which may be negative.
 
 ## How long it takes
 A million lines take up to about a minute, but two things can make a log slower.
@@ -79,7 +90,8 @@ with the corrections spread evenly over it, on a four-core machine:
 | 50,000 | 500 | 4.6 s | 1.1 s |
 
 A batch takes longer if grants are given, run out or expire every few dozen uses, or if the uses are
-of dozens of features, since the old meter can then replay fewer of them together.
+of dozens of features, since the old meter can then replay fewer of them together. Seven changes,
+cancellations and refunds in the month add about a quarter to the first time, and little to the second.
 
 Each line also costs more the more grants its customer holds. Giving one customer 3,000 packs takes
 about 15 seconds.
@@ -90,18 +102,26 @@ event that a correction replays. src/rules.stet has their exact terms.
 - An account starts empty. Units granted always equal units used, expired and remaining, and they do
   on each statement too.
 - A grant or an allowance adds just the units, features and last day that it names. Units expire
-  only after their last day, or for being above a rollover cap.
+  only after their last day, for being above a rollover cap, or when their trial is canceled.
 - A use is paid for only by grants that cover its feature and haven't expired. A grant pays only once
   every eligible grant that expires sooner is empty.
 - A use runs into excess only if every eligible grant is then empty. Units paid by grants and excess
   units add up to the corrected usage.
 - A month end keeps each allowance's unused units up to its cap, for one month and the same features.
-  It keeps all other units that haven't expired, gives each allowance afresh, and adds nothing else.
+  It keeps all other units that haven't expired, gives each allowance that isn't canceled afresh,
+  on its latest terms, and adds nothing else.
+- A change brings what its allowance has given this month up to the new units, if they're more, and
+  adds just that difference to this month's grant. That grant has the new cap and the same features.
+  No other grant is touched, and no earlier excess is paid for.
+- A canceled allowance keeps this month's units, with a cap of 0, and is dropped at the month end.
+  What's left of a canceled trial expires. No other grant is touched.
+- A refund removes the pack that it names, and no other grant. Just the units left in it are counted
+  as refunded and come off the units granted, and none of them is counted as used or expired.
 - A correction changes the units of the use that it names, up or down, and nothing else in the
   history. The customer then holds and owes just what that history gives when it's played from the
   start, in which the correction's own line only moves the date on.
 - A bill has the month's own excess, and an adjustment that makes the bills so far add up to the
-  excess so far.
+  excess so far. The refunds on the bills, issued and due, add up to those of the corrected history.
 
 And in comparing the meters:
 - A difference in holdings is noted only for two statements that really differ: one has a grant that
@@ -117,19 +137,22 @@ order.
 ## What's checked as it runs
 - Each statement from Python has to add up in the same way, or the run stops.
 - Suggested usage is run through copies of both meters, and reported only if their bills differ.
-- The new meter panics if a use's name is repeated, a correction names no use, a day goes back, or a
-  grant has already expired. The log refuses all of these first.
+- The new meter panics if a use's name is repeated, a correction names no use, a change names no
+  allowance, a day goes back, or a grant has already expired. The log refuses all of these first.
 
 ## What's only tested
-- Which of two grants that expire on the same day pays first. That, and the rest of the new meter,
-  is compared with a model that spends one unit at a time.
+- Which of two grants that expire on the same day pays first, and so that a changed allowance keeps
+  its age. That, and the rest of the new meter, is compared with a model that spends one unit at a time.
 - All of the Python meter: that it loses no unit, that a correction gives what the right number
   would have, and that it differs from the new one only in its choice of grant.
 - That a large batch of corrections is done in good time (test/batches.py).
 - That a copy of the Python meter shares nothing with it, so the search can't change the log's bills.
-- Reading the log, and that both meters can run every log that's accepted.
+- Reading the log, and that both meters can run every log that's accepted. It's the log that refuses
+  a grant of the wrong kind, or one that's been canceled or refunded.
 - That both meters are fed each line, that the statements and bills compared are each meter's own,
   and that the first difference is the one noted.
 - Writing the report, and the exit code, even if the old meter's process dies.
-- That the search finds usage. It does for every difference in the tests' random logs, but that's no
-  guarantee, and the report says when it finds none. What it finds isn't always the least that would do.
+- That the search finds usage. In the tests' random logs it does for every difference, except where
+  a change, a cancellation or a refund has left both meters with as many units for the same features
+  and days. Most of those can't show on any bill, but a few could, and are missed. The report says
+  when it finds none. What it finds isn't always the least that would do.
