@@ -1,12 +1,7 @@
 # Notes
 
 ## Open questions
-- Should holdings that no bill can tell apart count as a difference? A correction after a change or a
-  cancellation can leave the meters with the same total, split differently between grants that now
-  have the same features and last day. Rule 9 is kept, so it's reported, with exit code 1 and "No
-  further usage was found".
-- Should a cut or a cancellation on the 1st apply to that month? It doesn't, since the month end
-  has already given the old UNITS.
+None.
 
 ## Rules that must always hold
 1. No unit is lost or invented: units granted always equal units used, expired and remaining.
@@ -26,6 +21,9 @@
     had been recorded rightly.
 13. In any month, an allowance gives me exactly the largest UNITS that was in force for it in that
     month, however often I change it, and nothing after the month in which I cancel it.
+14. A trial or a pack that's been extended can pay for my later uses through its new last day, and
+    never after it.
+15. Extending one of my grants changes no other grant's units or last day.
 
 ## Other rules
 - A grant never pays for a use that came before it, even in the same month. It's eligible for a use
@@ -46,6 +44,14 @@
   even if it had run out, or is canceled. Its latest cap decides whether it can roll over.
 - An allowance that's changed to 0 units isn't canceled, and can be raised again.
 - A trial can be canceled, and a pack refunded, even if it's used up or expired, but only once.
+- An extended trial or pack keeps its name, its features and its age in both meters' paying orders,
+  even if it had ended. It can be extended again, canceled or refunded.
+- Extending a grant whose last day has passed gives back what was left in it then, however long ago
+  that was. Those units come off the units expired, and aren't counted as granted a second time.
+- An extension never changes how an earlier use was paid for, so excess from while the grant had
+  ended stays excess, even if that use is corrected after the extension.
+- Extending a grant that's used up gives no units. If a correction later leaves units in it, they
+  last until the new day. In the same way, a correction can change what an extension gave back.
 - Refunded units come off the units granted, and are never set against excess.
 - Rollover keeps its allowance's name and features. It isn't counted as granted a second time.
 - Lines of the same day take effect in the order in which they're written.
@@ -61,6 +67,9 @@
 - Holdings are the units left in each grant. A correction can make bills differ while the holdings
   never do, and that counts as a difference too, even if the month hasn't been billed yet, or only
   the units refunded differ.
+- Holdings that differ are a difference, even where no bill could show it.
+- What was left in an expired grant isn't a holding. If a correction makes the meters differ only in
+  that, the difference is reported at the line that extends the grant, if there is one.
 - The search starts just after the first difference, and plays none of the log's later events. It
   adds only uses and month ends, under the terms in force at that line. A use may be of any feature
   that the customer's lines name, even later ones, or of `other`, which stands for a feature that
