@@ -22,6 +22,9 @@ pub data Correction { name: Text, units: Units }
 // Gives an allowance new terms. It keeps its features.
 pub data Change { name: Text, units: Units, rollover_cap: Units }
 
+// Gives a trial or a pack a later last day, even if it has already ended.
+pub data Extension { name: Text, last_day: Date }
+
 pub data Bill {
   excess: Total,  // The month's excess use, in units.
   // What corrections add to earlier months' excess use. It's negative if they lower it.

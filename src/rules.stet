@@ -1,7 +1,7 @@
 // The new meter's rules, as terms for claims. None of this runs, and it's kept apart from the code
 // that it judges, so that one slip can't change both.
 import time { Date }
-import ./events { Change, Event, Usage }
+import ./events { Change, Event, Extension, Usage }
 import ./grants { Allowance, Grant, Kind, Subscription, Units }
 import ./wallet { Wallet }
 
@@ -135,6 +135,28 @@ pub spec fn cancels(
 // The units that expire at a cancellation. Only a trial's do.
 pub spec fn cut_short(grants: [Grant], subscriptions: [Subscription], name: Str) -> Int {
   if position_of(subscriptions, name) is none { left_in(grants, name, :trial) } else { 0 }
+}
+
+// An extension changes only a grant's last day. One that isn't held comes back as it last ended.
+pub spec fn extends(before: [Grant], ended: [Grant], extension: Extension, after: [Grant]) -> Bool {
+  last_day = extension.last_day
+  if before.find_where(grant => grant.name == extension.name) is some(at) {
+    return is_permutation(after, before.with_item_at(at, Grant { ..before[at], last_day }))
+  }
+
+  latest = ended.last_where(grant => grant.name == extension.name) else return false
+  is_permutation(after, before + [Grant { ..latest, last_day }])
+}
+
+// The expired units that an extension gives back.
+pub spec fn revived(held: [Grant], ended: [Grant], name: Str) -> Int {
+  if held.any(grant => grant.name == name) { return 0 }
+  ended.last_where(grant => grant.name == name)?.left else 0
+}
+
+// The trials and packs that can no longer pay on this day.
+pub spec fn ended_by(grants: [Grant], day: Date) -> [Grant] {
+  grants.filter(grant => grant.kind is :trial | :pack and (grant.last_day < day or grant.left == 0))
 }
 
 pub spec fn units_used(event: Event) -> Int {

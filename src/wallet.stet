@@ -1,8 +1,9 @@
 // The new logic: one customer's credit, and the choice of which grant pays.
 import time { Date }
-import ./events { Change }
+import ./events { Change, Extension }
 import ./grants { Allowance, Grant, Kind, Subscription, Total, Units }
 import ./rules
+import ./trail { Trail }
 
 pub type Wallet {
   pub readonly today: Date,
@@ -14,6 +15,9 @@ pub type Wallet {
   pub readonly expired: Total = 0,
   pub readonly excess: Total = 0,          // Usage that no grant paid for.
   pub readonly earlier_excess: Total = 0,  // The part of that from before this month.
+  // Each trial and pack as it was when it ran out or expired, since it may yet be extended.
+  pub readonly ended: Trail<Grant> = Trail(),
+  names_by_age: Trail<Text> = Trail(),  // Those of all the trials and packs, oldest first.
 }
   // No unit is lost or invented.
   claim @granted == @used + @expired + @grants.sum(grant => grant.left)
@@ -32,7 +36,7 @@ spec fn is_soonest_first(grants: [Grant]) -> Bool {
 pub fn Wallet.new(today: Date) -> Wallet {
   claim result.today == today and result.grants.is_empty() and result.subscriptions.is_empty()
   claim result.granted == 0 and result.used == 0 and result.expired == 0 and result.excess == 0
-  claim result.refunded == 0
+  claim result.refunded == 0 and result.ended.items().is_empty()
 
   Wallet { today }
 }
@@ -53,6 +57,7 @@ pub fn Wallet.give(edit self, take grant: Grant) {
   claim @granted == old @granted + (old grant).left
   claim @used == old @used and @expired == old @expired and @excess == old @excess
 
+  if grant.kind is :trial | :pack { @names_by_age.push(grant.name) }
   @granted += grant.left
   @grants.push(grant)
   sort_for_paying(edit @grants)
@@ -148,7 +153,35 @@ fn withdraw(edit grants: List<Grant>, name: Str, kind: Kind) -> Total {
   left
 }
 
-// Moves on to a later day. Grants that have run out are forgotten too.
+// A grant that has ended comes back with the units that it had left, which are no longer expired.
+pub fn Wallet.extend(edit self, extension: Extension) {
+  require @today <= extension.last_day
+  claim rules.extends(old @grants, (old @ended).items(), extension, @grants)
+  claim @expired == old @expired - rules.revived(old @grants, (old @ended).items(), extension.name)
+
+  // No other grant's units or last day change, and nor does how any earlier use was paid for.
+  claim every grant in old @grants { grant.name == extension.name or @grants.has(grant) }
+  claim every grant in @grants { grant.name == extension.name or (old @grants).has(grant) }
+  claim @granted == old @granted and @used == old @used and @excess == old @excess
+
+  Extension { name, last_day } = extension
+  extended = if @grants.find_where(grant => grant.name == name) is some(at) {
+    @grants.remove(at)
+  } else {
+    ended = @ended.last_where(grant => grant.name == name)
+      else panic("an extension names a trial or a pack")
+    @expired -= ended.left
+    ended
+  }
+
+  // Only its place in the list tells sort_for_paying its age, so the younger grants go after it.
+  @grants.push(Grant { ..extended, last_day })
+  younger = @names_by_age.since(name)
+  @grants.sort_by(grant => younger.has(grant.name))
+  sort_for_paying(edit @grants)
+}
+
+// Moves on to a later day. Grants that have run out are dropped too.
 pub fn Wallet.advance(edit self, day: Date) {
   require @today <= day
   claim @today == day
@@ -157,6 +190,12 @@ pub fn Wallet.advance(edit self, day: Date) {
   claim @grants == rules.alive_on(old @grants, day)
   claim @expired == old @expired + (old @grants).sum(grant => rules.lapsed(grant, day))
   claim @granted == old @granted and @used == old @used and @excess == old @excess
+  claim @ended.items() == (old @ended).items() + rules.ended_by(old @grants, day)
+
+  for grant in @grants {
+    has_ended = grant.last_day < day or grant.left == 0
+    if has_ended and grant.kind is :trial | :pack { @ended.push(grant) }
+  }
 
   @expired += @grants.sum(grant => if grant.last_day < day { Total(grant.left) } else { 0 })
   @grants.retain(grant => day <= grant.last_day and grant.left > 0)

@@ -132,3 +132,40 @@ test "a canceled allowance keeps its age and its rollover, and both end with the
   wallet.end_month()
   expect wallet.summary() == "next=7"
 }
+
+fn Wallet.extend_to(edit self, name: Str, last_day: Str) {
+  @extend(Extension { name, last_day: date(last_day) })
+}
+
+test "an extension moves a grant in the paying order, and it keeps its age, even if it had ended" {
+  var wallet = wallet_with([
+    pack("a", 1, "2027-01-20"),
+    pack("b", 2, "2027-01-10"),
+    pack("c", 3, "2027-01-20"),
+  ])
+  wallet.advance(date(each("2027-01-10", "2027-01-11")))
+  wallet.extend_to("b", "2027-01-20")
+  expect wallet.summary() == "a=1 b=2 c=3" and wallet.expired == 0
+  wallet.extend_to("b", "2027-01-21")
+  expect wallet.summary() == "a=1 c=3 b=2"
+}
+
+test "each time that a grant ends, an extension gives back just what was then left" {
+  var wallet = wallet_with([pack("short", 10, "2027-01-31")])
+  wallet.pay("api", 3)
+  wallet.end_month()
+  wallet.pay("api", 5)
+  wallet.extend_to("short", "2027-02-01")
+  expect wallet.summary() == "short=7"
+
+  wallet.pay("api", 3)
+  wallet.advance(date("2027-02-02"))
+  wallet.extend_to("short", "2027-02-05")
+  expect wallet.summary() == "short=4"
+
+  wallet.pay("api", 4)
+  wallet.advance(date("2027-02-06"))
+  wallet.extend_to("short", "2027-02-10")
+  expect wallet.summary() == "short=0"
+  expect (wallet.granted, wallet.used, wallet.expired, wallet.excess) == (10, 10, 0, 5)
+}
