@@ -28,11 +28,14 @@ class Books:
     def __init__(self):
         self.grants = []  # In the order in which they pay.
         self.plans = {}  # By name, oldest first.
+        # Each trial and pack as it was when it ran out or expired. It's a chain of pairs, (latest,
+        # earlier ones), which copies can share.
+        self.ended = None
         self.granted = self.used = self.expired = self.refunded = self.excess = self.earlier_excess = 0
 
     def copy(self):
         other = Books()
-        other.grants, other.plans = list(self.grants), self.plans.copy()
+        other.grants, other.plans, other.ended = list(self.grants), self.plans.copy(), self.ended
         other.granted, other.used, other.expired = self.granted, self.used, self.expired
         other.refunded, other.excess, other.earlier_excess = self.refunded, self.excess, self.earlier_excess
         return other
@@ -44,10 +47,12 @@ class Books:
     def expire(self, day):
         kept = []
         for grant in self.grants:
-            if grant.last_day < day:
-                self.expired += grant.left
-            elif grant.left:
+            if day <= grant.last_day and grant.left:
                 kept.append(grant)
+            else:
+                self.expired += grant.left
+                if grant.kind in ("trial", "pack"):
+                    self.ended = (grant, self.ended)
         self.grants = kept
 
     def add_grant(self, _day, grant):
@@ -85,6 +90,20 @@ class Books:
         left = self.withdraw(name, "pack")
         self.granted -= left
         self.refunded += left
+
+    def extend_grant(self, _day, name, last_day, ranks):
+        """A grant that has ended comes back with the units that it had left."""
+        grant = next((held for held in self.grants if held.name == name), None)
+        if grant:
+            self.grants.remove(grant)
+        else:
+            grant, earlier = self.ended
+            while grant.name != name:
+                grant, earlier = earlier
+            self.expired -= grant.left
+        self.grants.append(grant._replace(last_day=last_day))
+        # Allowances and rollover have no rank, and stay in their order.
+        self.grants.sort(key=lambda each: (PAYING_ORDER.index(each.kind), ranks.get(each.name, 0)))
 
     def withdraw(self, name, kind):
         """Removes a grant if it's held, and returns the units that it had left."""
@@ -152,6 +171,7 @@ class Meter:
         self.page_openings = []  # A copy of the books from the top of each page of the journal.
         self.page_usage = {}  # What usage_in gave for a page, until that page next changes.
         self.usage_entries = {}
+        self.ranks = {}  # For each trial and pack, how many are older.
         self.billed = self.credited = 0  # The excess units and the refunded units on the bills so far.
 
     def copy(self):
@@ -161,12 +181,14 @@ class Meter:
         other.page_openings = list(self.page_openings)
         other.page_usage = dict(self.page_usage)
         other.usage_entries = dict(self.usage_entries)
+        other.ranks = dict(self.ranks)
         return other
 
     def add_plan(self, day, plan):
         self._record(day, Books.renew, plan)
 
     def add_grant(self, day, grant):
+        self.ranks[grant.name] = len(self.ranks)
         self._record(day, Books.add_grant, grant)
 
     def change_plan(self, day, name, units, rollover_cap):
@@ -177,6 +199,10 @@ class Meter:
 
     def refund_pack(self, day, name):
         self._record(day, Books.refund_pack, name)
+
+    def extend_grant(self, day, name, last_day):
+        # The ranks so far never change, so a copy of this meter can replay the entry too.
+        self._record(day, Books.extend_grant, name, last_day, self.ranks)
 
     def record_usage(self, day, name, feature, units):
         self.usage_entries[name] = len(self.journal)

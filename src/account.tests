@@ -1,4 +1,4 @@
-import ./events { Action, Change, Usage }
+import ./events { Action, Change, Extension, Usage }
 import ./grants { Grant, Kind }
 import ./helpers { Step, date, events_from, many_steps }
 
@@ -48,6 +48,7 @@ data Monthly { token: Token, count: Int }
 
 data Model {
   tokens: List<Token> = [],
+  lapsed: List<Token> = [],  // Those whose last day has passed.
   monthly: Map<Text, Monthly> = Map(),
   given_this_month: List<Text> = [],  // The name of each token.
   granted: Int = 0,
@@ -64,6 +65,7 @@ fn Model.add(edit self, token: Token, count: Int) {
 
 fn Model.expire_before(edit self, day: Date) {
   @expired += @tokens.count(token => token.last_day < day)
+  @lapsed.append(@tokens.filter(token => token.last_day < day))
   @tokens.retain(token => token.last_day >= day)
 }
 
@@ -108,6 +110,17 @@ fn Model.refund(edit self, name: Str) {
     _ = @tokens.remove(at)
     @granted -= 1
     @refunded += 1
+  }
+}
+
+fn Model.extend(edit self, extension: Extension) {
+  while @lapsed.find_where(token => token.name == extension.name) is some(at) {
+    @tokens.push(@lapsed.remove(at))
+    @expired -= 1
+  }
+
+  for edit token in @tokens {
+    if token.name == extension.name { token.last_day = extension.last_day }
   }
 }
 
@@ -160,6 +173,7 @@ fn model_of(events: [Event]) -> Model {
       :change(change) => model.change(change, event.day)
       :cancel(name) => model.cancel(name)
       :refund(name) => model.refund(name)
+      :extend(extension) => model.extend(extension)
       :end_month => model.end_month(event.day)
     }
   }

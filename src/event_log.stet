@@ -1,6 +1,6 @@
 // A whole log, sorted out by customer. Neither meter is fed an event that's refused here.
 import time { Date, YearMonth }
-import ./events { Action, Event }
+import ./events { Event, Extension }
 import ./grants { Kind }
 import ./lines { BadLine }
 
@@ -10,6 +10,7 @@ pub type Customer {
   pub readonly entries: List<Entry> = [],  // With every month end since the first of them.
   pub readonly use_names: Set<Text> = Set(),
   grants: Map<Text, Standing> = Map(),
+  last_days: Map<Text, Date> = Map(),  // Those of the trials and packs, as extended so far.
 }
 
 // A grant stays open here even once it's used up or expired, since only the meters know that.
@@ -31,7 +32,7 @@ pub fn EventLog.add_line(edit self, bytes: [u8]) {
   entry = Entry { line_number: @line_count, event: line.event }
   if line.customer is some(name) {
     edit customer = @customers.get_or_insert(name, Customer {})
-    customer.check_names(entry.event.action)
+    customer.check_names(entry.event)
     customer.entries.push(entry)
   } else {
     for _, edit customer in @customers { customer.entries.push(entry) }
@@ -57,10 +58,13 @@ fn day_after_event(today: Date, event: Event) -> Date {
   event.day.plus_days(1) else fail BadLine { reason: "no month follows {month}" }
 }
 
-fn Customer.check_names(edit self, action: Action) {
-  match action {
+fn Customer.check_names(edit self, event: Event) {
+  match event.action {
     :subscribe(allowance) => @add_grant(allowance.name, :allowance)
-    :give(grant) => @add_grant(grant.name, grant.kind)
+    :give(grant) => {
+      @add_grant(grant.name, grant.kind)
+      @last_days[grant.name] = grant.last_day
+    }
     :use(usage) => if not @use_names.add(usage.name) { fail name_taken("use", usage.name) }
     :correct(correction) => if not @use_names.has(correction.name) {
       fail BadLine { reason: "this customer has no earlier use named \"{correction.name}\"" }
@@ -74,8 +78,24 @@ fn Customer.check_names(edit self, action: Action) {
       @check_open(name, [:pack], "only a pack can be refunded")
       @grants[name] = :refunded
     }
+    :extend(extension) => @extend(extension, event.day)
     :end_month => {}
   }
+}
+
+fn Customer.extend(edit self, extension: Extension, today: Date) {
+  Extension { name, last_day } = extension
+  @check_open(name, [:trial, :pack], "only a trial or a pack can be extended")
+  refusal = "\"{name}\" can't be extended until {last_day}"
+  if last_day < today {
+    fail BadLine { reason: "{refusal}, which is before this line's date" }
+  }
+
+  if last_day <= @last_days[name] {
+    fail BadLine { reason: "{refusal}, since its last day is already {@last_days[name]}" }
+  }
+
+  @last_days[name] = last_day
 }
 
 fn Customer.add_grant(edit self, name: Str, kind: Kind) {

@@ -98,6 +98,30 @@ test "a refund names one of its customer's packs, once" {
     == `only a pack can be refunded, and not the trial "welcome"`
 }
 
+test "an extension names one of its customer's trials or packs, until it's canceled or refunded" {
+  (name, verb, standing) = each(("welcome", "cancel", "canceled"), ("extra", "refund", "refunded"))
+  (extend, close) = ("extend a {name} until 2027-01-09", "{verb} a {name}")
+  expect refusal_after_grants([extend, close]) == "accepted"
+  expect refusal_after_grants([close, extend]) == "\"{name}\" has already been {standing}"
+  expect refusal_after_grants(["extend b extra until 2027-01-09"])
+    == `this customer has no earlier grant named "extra"`
+  expect refusal_after_grants(["extend a base until 2027-02-09"])
+    == `only a trial or a pack can be extended, and not the allowance "base"`
+}
+
+test "an extension's day is no earlier than its line's, and later than the last day so far" {
+  extend = "extend a extra until"
+  expect refusal_after_grants(["{extend} 2027-01-05", "{extend} 2027-01-06"]) == "accepted"
+  expect refusal_after_grants(["{extend} 2027-01-04"])
+    == `"extra" can't be extended until 2027-01-04, which is before this line's date`
+
+  day = each("2027-01-08", "2027-01-09")
+  reason = "can't be extended until {day}, since its last day is already 2027-01-09"
+  expect refusal_after_grants(["{extend} 2027-01-09", "{extend} {day}"]) == "\"extra\" {reason}"
+  expect refusal_after_grants(["pack a more 1 until 2027-01-09", "extend a more until {day}"])
+    == "\"more\" {reason}"
+}
+
 // Each of the ways in which Unicode ends a line.
 table Ending          | text: Str  | is_read: Bool {
   lf                  | "\n"       | true

@@ -12,6 +12,7 @@ pub type Action =
   | change(Change)
   | cancel(name: Text)  // It names an allowance or a trial.
   | refund(name: Text)  // It names a pack.
+  | extend(Extension)
   | end_month
 
 pub data Usage { name: Text, feature: Text, units: Units }

@@ -107,6 +107,7 @@ fn play(edit wallet: Wallet, event: Event) {
     :change(change) => wallet.change(change)
     :cancel(name) => wallet.cancel(name)
     :refund(name) => wallet.refund(name)
+    :extend(extension) => wallet.extend(extension)
     :end_month => wallet.end_month()
   }
 }

@@ -1,6 +1,6 @@
 // How one event is written as a line of a log.
 import time { Date }
-import ./events { Action, Change, Correction, Event, Usage }
+import ./events { Action, Change, Correction, Event, Extension, Usage }
 import ./grants { Allowance, Grant, Kind, Units }
 
 // A month end has no customer, since it's for all of them.
@@ -67,9 +67,13 @@ fn Words.allowance(edit self, take name: Text, units: Units) -> Allowance {
   Allowance { name, units, rollover_cap: @rollover_cap(), features: @features() }
 }
 
-fn Words.grant(edit self, take name: Text, kind: Kind, units: Units, today: Date) -> Grant {
+fn Words.until(edit self) -> Date {
   @keyword("until")
-  last_day = @date()
+  @date()
+}
+
+fn Words.grant(edit self, take name: Text, kind: Kind, units: Units, today: Date) -> Grant {
+  last_day = @until()
   if last_day < today {
     fail BadLine { reason: "the {kind.name} expires before it's given" }
   }
@@ -84,10 +88,10 @@ fn Words.usage(edit self, take name: Text, units: Units) -> Usage {
   Usage { name, feature, units }
 }
 
-type Verb = allowance | trial | pack | use | correct | change | cancel | refund
+type Verb = allowance | trial | pack | use | correct | change | cancel | refund | extend
 
 fn Words.customer_line(edit self, day: Date) -> Line {
-  expected = "allowance, trial, pack, use, correct, change, cancel, refund or month-end"
+  expected = "allowance, trial, pack, use, correct, change, cancel, refund, extend or month-end"
   word = @next(expected)
   verb = Verb.from_name(word) else fail unexpected(expected, word)
   customer = @next("a customer")
@@ -101,6 +105,7 @@ fn Words.customer_line(edit self, day: Date) -> Line {
     :change => :change(Change { name, units: @units(), rollover_cap: @rollover_cap() })
     :cancel => :cancel(name)
     :refund => :refund(name)
+    :extend => :extend(Extension { name, last_day: @until() })
   }
 
   Line { customer, event: Event { day, action } }
@@ -168,6 +173,7 @@ pub fn format(customer: Str, event: Event) -> Text {
     }
     :cancel(name) => "cancel {customer} {name}"
     :refund(name) => "refund {customer} {name}"
+    :extend(extension) => "extend {customer} {extension.name} until {extension.last_day}"
     :end_month => "month-end"
   }
 

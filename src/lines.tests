@@ -46,6 +46,9 @@ test "a bad line is refused with its reason" {
   expect refusal("2027-01-02 pack a p 1 until 2027-01-01") == "the pack expires before it's given"
   expect refusal("2027-01-01 change a b 1 for f") == `expected the end of the line, but found "for"`
   expect refusal("2027-01-01 refund a p 5") == `expected the end of the line, but found "5"`
+  expect refusal("2027-01-01 extend a p 2027-01-09") == `expected "until", but found "2027-01-09"`
+  expect refusal("2027-01-01 extend a p until 2027-01-09 for f")
+    == `expected the end of the line, but found "for"`
   expect refusal("2027-01-31 month-end a") == `expected the end of the line, but found "a"`
 }
 

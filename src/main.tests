@@ -522,3 +522,186 @@ test "a canceled allowance can't be changed" with scenarios {
   stderr = "allowance: line 3: \"base\" has already been canceled\n"
   expect run_on(log) == CommandResult { exit_code: 2, stderr }
 }
+
+test "an extended trial pays through its new last day, and no later" with scenarios {
+  log = [
+    "2027-01-01 trial acme welcome 100 until 2027-01-14",
+    "2027-01-05 use acme u1 30 of api",
+    "2027-01-14 extend acme welcome until 2027-01-21",
+    "2027-01-21 use acme u2 40 of api",
+    "2027-01-22 use acme u3 5 of api",
+    "2027-01-31 month-end",
+  ]
+  stdout = """
+    acme: the holdings never differ.
+
+      The log's bills, in excess units:
+        month           old  new
+        2027-01           5    5
+        not billed yet    0    0
+
+      After line 6, this customer's last:
+        grant  kind  pays for  last day  old  new
+
+        meter  granted  used  expired  remaining
+        old        100    70       30          0
+        new        100    70       30          0
+
+    The meters agree on 1 customer.
+
+    """
+  expect run_on(log, "--all") == CommandResult { stdout }
+}
+
+test "an extended pack keeps its features, and can be extended again or refunded" with scenarios {
+  log = [
+    "2027-01-01 pack acme extra 100 until 2027-01-31 for search",
+    "2027-01-01 pack birch extra 100 until 2027-01-20",
+    "2027-01-10 use birch u1 30 of api",
+    "2027-01-15 extend birch extra until 2027-02-20",
+    "2027-01-31 extend acme extra until 2027-02-10",
+    "2027-01-31 month-end",
+    "2027-02-03 use acme u1 25 of search",
+    "2027-02-04 use acme u2 7 of api",
+    "2027-02-05 refund birch extra",
+    "2027-02-06 extend acme extra until 2027-03-15",
+  ]
+  stdout = """
+    acme: the holdings never differ.
+
+      The log's bills, in excess units:
+        month           old  new
+        2027-01           0    0
+        not billed yet    7    7
+
+      After line 10, this customer's last:
+        grant  kind  pays for  last day    old  new
+        extra  pack  search    2027-03-15   75   75
+
+        meter  granted  used  expired  remaining
+        old        100    25        0         75
+        new        100    25        0         75
+
+    birch: the holdings never differ.
+
+      The log's bills, in excess units:
+        month                       old              new
+        2027-01                       0                0
+        not billed yet  0 (70 refunded)  0 (70 refunded)
+
+      After line 9, this customer's last:
+        grant  kind  pays for  last day  old  new
+
+        meter  granted  used  expired  remaining
+        old         30    30        0          0
+        new         30    30        0          0
+
+    The meters agree on 2 customers.
+
+    """
+  expect run_on(log, "--all") == CommandResult { stdout }
+}
+
+test "an extended grant keeps its age, and one that's used up gives no units" with scenarios {
+  log = [
+    "2027-01-01 pack acme first 50 until 2027-01-20",
+    "2027-01-02 pack acme second 50 until 2027-02-28",
+    "2027-01-02 trial birch welcome 10 until 2027-01-20",
+    "2027-01-03 use birch u1 14 of api",
+    "2027-01-10 extend acme first until 2027-02-28",
+    "2027-01-10 extend birch welcome until 2027-02-28",
+    "2027-01-25 use acme u1 20 of api",
+    "2027-01-25 use birch u2 3 of api",
+  ]
+  stdout = """
+    acme: the holdings never differ.
+
+      The log's bills, in excess units:
+        month           old  new
+        not billed yet    0    0
+
+      After line 7, this customer's last:
+        grant   kind  pays for  last day    old  new
+        first   pack  anything  2027-02-28   30   30
+        second  pack  anything  2027-02-28   50   50
+
+        meter  granted  used  expired  remaining
+        old        100    20        0         80
+        new        100    20        0         80
+
+    birch: the holdings never differ.
+
+      The log's bills, in excess units:
+        month           old  new
+        not billed yet    7    7
+
+      After line 8, this customer's last:
+        grant  kind  pays for  last day  old  new
+
+        meter  granted  used  expired  remaining
+        old         10    10        0          0
+        new         10    10        0          0
+
+    The meters agree on 2 customers.
+
+    """
+  expect run_on(log, "--all") == CommandResult { stdout }
+}
+
+test "the report and the search go by an extended grant's new last day" with scenarios {
+  log = [
+    "2027-01-01 allowance acme base 100",
+    "2027-01-01 pack acme extra 100 until 2027-01-10",
+    "2027-01-08 extend acme extra until 2027-01-24",
+    "2027-01-15 use acme u1 30 of api",
+  ]
+  stdout = """
+    acme: the holdings first differ after line 4.
+        2027-01-15 use acme u1 30 of api
+
+      grant  kind       pays for  last day    old  new
+      extra  pack       anything  2027-01-24  100   70  *
+      base   allowance  anything  2027-01-31   70  100  *
+
+      This would show on a bill if the log went on from line 4 with:
+        2027-01-25 use acme probe-1 100 of api
+        2027-01-31 month-end
+      The bill would then be, in excess units:
+        month    old  new
+        2027-01   30    0
+
+      No bill in the log differs.
+
+    The meters differ on 1 of 1 customer.
+
+    """
+  expect run_on(log) == CommandResult { exit_code: 1, stdout }
+}
+
+test "an allowance can't be extended" with scenarios {
+  log = ["2027-01-01 allowance acme base 100", "2027-01-08 extend acme base until 2027-02-15"]
+  stderr =
+    "allowance: line 2: only a trial or a pack can be extended, and not the allowance \"base\"\n"
+  expect run_on(log) == CommandResult { exit_code: 2, stderr }
+}
+
+test "an extension has to add a day" with scenarios {
+  log = [
+    "2027-01-01 trial acme welcome 50 until 2027-01-14",
+    "2027-01-08 extend acme welcome until 2027-01-28",
+    "2027-01-09 extend acme welcome until 2027-01-28",
+  ]
+  stderr = "allowance: line 3: \"welcome\" can't be extended until 2027-01-28, "
+    + "since its last day is already 2027-01-28\n"
+  expect run_on(log) == CommandResult { exit_code: 2, stderr }
+}
+
+test "a refunded pack can't be extended" with scenarios {
+  log = [
+    "2027-01-01 pack acme bonus 50 until 2027-01-14",
+    "2027-01-08 refund acme bonus",
+    "2027-01-09 extend acme bonus until 2027-01-28",
+  ]
+  stderr = "allowance: line 3: \"bonus\" has already been refunded\n"
+  expect run_on(log) == CommandResult { exit_code: 2, stderr }
+}

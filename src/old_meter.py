@@ -32,6 +32,8 @@ class OldAccount:
                 self.account.cancel(event.day, name)
             case Action.refund(name):
                 self.account.refund_pack(event.day, name)
+            case Action.extend(extension):
+                self.account.extend_grant(event.day, extension.name, extension.last_day)
             case Action.end_month:
                 return Bill(*self.account.close_month(event.day))
             case other:

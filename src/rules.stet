@@ -8,7 +8,9 @@ import ./wallet { Wallet }
 // All that one event may do to a wallet. A correction only moves it on to its day: the rest of what
 // it does is to mend an earlier event.
 pub spec fn are_kept(before: Wallet, event: Event, after: Wallet) -> Bool {
-  holds_rightly(before, event, after) and counts_rightly(before, event, after)
+  holds_rightly(before, event, after)
+    and counts_rightly(before, event, after)
+    and remembers_rightly(before, event, after)
 }
 
 spec fn holds_rightly(before: Wallet, event: Event, after: Wallet) -> Bool {
@@ -23,6 +25,7 @@ spec fn holds_rightly(before: Wallet, event: Event, after: Wallet) -> Bool {
     :change(change) => changes(held, before.subscriptions, change, event.day, after.grants)
     :cancel(name) => cancels(held, before.subscriptions, name, event.day, after.grants)
     :refund(name) => after.grants == without(held, name, :pack)
+    :extend(extension) => extends(held, ended_on(before, event.day), extension, after.grants)
     :end_month => renews(held, after.subscriptions, after.today, after.grants)
   }
 }
@@ -34,12 +37,13 @@ spec fn counts_rightly(before: Wallet, event: Event, after: Wallet) -> Bool {
     :give(grant) => grant.left
     :change(change) => raise(before.subscriptions, change)
     :end_month => after.subscriptions.sum(subscription => subscription.terms.units)
-    :use(_) | :correct(_) | :cancel(_) | :refund(_) => 0
+    :use(_) | :correct(_) | :cancel(_) | :refund(_) | :extend(_) => 0
   }
 
   refunded = if event.action is :refund(name) { left_in(held, name, :pack) } else { 0 }
   expired = before.grants.sum(grant => lapsed(grant, event.day)) + match event.action {
     :cancel(name) => cut_short(held, before.subscriptions, name)
+    :extend(extension) => -revived(held, ended_on(before, event.day), extension.name)
     :end_month => held.sum(grant => forfeited(grant, after.today))
     else => 0
   }
@@ -58,13 +62,36 @@ spec fn counts_rightly(before: Wallet, event: Event, after: Wallet) -> Bool {
     }
 }
 
+// Each trial or pack that ends is remembered just as it was, and nothing else is.
+spec fn remembers_rightly(before: Wallet, event: Event, after: Wallet) -> Bool {
+  ended = ended_on(before, event.day)
+  if event.action is not :end_month { return after.ended.items() == ended }
+  ends_with_month(ended, alive_on(before.grants, event.day), after.today, after.ended.items())
+}
+
+spec fn ended_on(wallet: Wallet, day: Date) -> [Grant] {
+  wallet.ended.items() + ended_by(wallet.grants, day)
+}
+
+pub spec fn ends_with_month(
+  ended: [Grant],
+  held: [Grant],
+  first_day: Date,
+  after: [Grant],
+) -> Bool {
+  added = ended_by(held.map(grant => carried_into(grant, first_day)), first_day)
+  ended.size <= after.size
+    and after[..ended.size] == ended
+    and is_permutation(after[ended.size..], added)
+}
+
 spec fn subscriptions_after(before: [Subscription], event: Event) -> [Subscription] {
   match event.action {
     :subscribe(allowance) => before + [begun(allowance)]
     :change(change) => with_change(before, change)
     :cancel(name) => with_canceled(before, name)
     :end_month => renewed(before)
-    :give(_) | :use(_) | :correct(_) | :refund(_) => before
+    :give(_) | :use(_) | :correct(_) | :refund(_) | :extend(_) => before
   }
 }
 

@@ -239,6 +239,7 @@ pub fn Wallet.end_month(edit self) {
   claim rules.starts_next_month(old @today, @today)
   claim @subscriptions == rules.renewed(old @subscriptions)
   claim rules.renews(old @grants, @subscriptions, @today, @grants)
+  claim rules.ends_with_month((old @ended).items(), old @grants, @today, @ended.items())
   claim @granted == old @granted + @subscriptions.sum(held => held.terms.units)
 
   // No unit is written off that the customer was entitled to keep.

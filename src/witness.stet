@@ -86,7 +86,7 @@ fn features_to_try(customer: Customer) -> List<Text> {
       :subscribe(allowance) => features.extend(allowance.features)
       :give(grant) => features.extend(grant.features)
       :use(usage) => _ = features.add(usage.feature)
-      :correct(_) | :change(_) | :cancel(_) | :refund(_) | :end_month => {}
+      :correct(_) | :change(_) | :cancel(_) | :refund(_) | :extend(_) | :end_month => {}
     }
   }
 
