@@ -1,7 +1,7 @@
 import random
 import time { Date }
 import ./event_log { Customer, EventLog }
-import ./events { Change, Correction, Event, Usage }
+import ./events { Change, Correction, Event, Extension, Usage }
 import ./grants { Allowance, Grant, Kind }
 import ./lines
 
@@ -19,6 +19,7 @@ pub type Step =
   | cancel_allowance(which: u8)
   | cancel_trial(which: u8)
   | refund(which: u8)
+  | extend(which: u8, Lifetime)
   | wait_ten_days
   | end_month
 
@@ -45,10 +46,13 @@ fn Scope.features(self) -> List<Text> {
 
 fn later(day: Date, days: Int) -> Date { day.plus_days(days) else panic("tests stay near 2027") }
 
+fn Lifetime.last_day(self, from: Date) -> Date {
+  day = later(from, @days)
+  if self is :to_month_end | :to_next_month_end { day.year_month().last_day() } else { day }
+}
+
 fn grant(name: Str, kind: Kind, left: Amount, scope: Scope, day: Date, life: Lifetime) -> Grant {
-  var last_day = later(day, life.days)
-  if life is :to_month_end | :to_next_month_end { last_day = last_day.year_month().last_day() }
-  Grant { name, kind, features: scope.features(), last_day, left }
+  Grant { name, kind, features: scope.features(), last_day: life.last_day(day), left }
 }
 
 // Generated lists are short. These steps are enough to fill several pages of the old meter's
@@ -59,7 +63,7 @@ pub fn many_steps(seed: u64) -> List<Step> {
     (units, cap) = (rng.below(13), rng.below(13))
     scope = Scope { api: rng.below(3) == 0, export: rng.below(3) == 0, search: rng.below(3) == 0 }
     life = Lifetime.all[rng.below(Lifetime.all.size)]
-    steps.push(match rng.below(49) {
+    steps.push(match rng.below(54) {
       0 | 26 => :subscribe(units, scope, cap)
       1..=4 => :trial(units, scope, life)
       5..=8 => :pack(units, scope, life)
@@ -71,6 +75,7 @@ pub fn many_steps(seed: u64) -> List<Step> {
       24..=25 => :change(u8(rng.below(256)), units, none)
       27 => :cancel_allowance(u8(rng.below(256)))
       28 => :cancel_trial(u8(rng.below(3)))
+      29..=33 => :extend(u8(rng.below(6)), life)
       else => :use(units, Feature.all[rng.below(Feature.all.size)])
     })
   }
@@ -96,6 +101,7 @@ pub fn quiet_steps(seed: u64) -> List<Step> {
       100..=102 => :refund(u8(rng.below(3)))
       103..=105 => :change(0, rng.below(13), rng.below(13))
       106 => :cancel_allowance(0)
+      107..=110 => :extend(u8(rng.below(3)), life)
       else => :use(0, feature)
     })
   }
@@ -111,6 +117,7 @@ fn position_of(which: u8, names: [Text]) -> Size { names.size - 1 - Int(which) %
 pub fn events_from(steps: [Step]) -> List<Event> {
   var events = List<Event>(), uses = List<Text>(), day = date("2027-01-01")
   var allowances = List<Text>(), trials = List<Text>(), packs = List<Text>()
+  var last_days = Map<Text, Date>()
   for number, step in steps {
     name = "n{number}"
     month_end = day.year_month().last_day()
@@ -123,10 +130,12 @@ pub fn events_from(steps: [Step]) -> List<Event> {
       :trial(units, scope, life) => {
         events.push(Event { day, action: :give(grant(name, :trial, units, scope, day, life)) })
         trials.push(name)
+        last_days[name] = life.last_day(day)
       }
       :pack(units, scope, life) => {
         events.push(Event { day, action: :give(grant(name, :pack, units, scope, day, life)) })
         packs.push(name)
+        last_days[name] = life.last_day(day)
       }
       :use(units, feature) => {
         events.push(Event { day, action: :use(Usage { name, feature: feature.name, units }) })
@@ -150,6 +159,14 @@ pub fn events_from(steps: [Step]) -> List<Event> {
       }
       :refund(which) => if not packs.is_empty() {
         events.push(Event { day, action: :refund(packs.remove(position_of(which, packs))) })
+      }
+      :extend(which, life) => {
+        open = last_days.keys().filter(given => trials.has(given) or packs.has(given))
+        if open.is_empty() { continue }
+        extended = open[position_of(which, open)]
+        last_day = max(life.last_day(day), later(last_days[extended], 1))
+        last_days[extended] = last_day
+        events.push(Event { day, action: :extend(Extension { name: extended, last_day }) })
       }
       :wait_ten_days => day = min(later(day, 10), month_end)
       :end_month => {

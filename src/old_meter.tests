@@ -1,6 +1,7 @@
 // These tests call the real Python.
 import ./account { Account }
 import ./events { Usage }
+import ./grants { Grant }
 import ./helpers { Scope, Step, date, events_from, events_in, many_steps, quiet_steps }
 
 test "the old meter draws by kind and then by age, whatever expires first" {
@@ -35,6 +36,18 @@ test "an allowance that had run out keeps its age when it's raised" {
   ]))
   expect meter.statement().grants.map(grant => "{grant.name} {grant.left}")
     == ["second 10", "third 5", "fourth 8", "first 4"]
+}
+
+test "an extended pack keeps its age, even if it had expired" {
+  meter = fed(events_in([
+    "2027-01-01 pack a first 10 until 2027-06-30",
+    "2027-01-01 pack a second 10 until 2027-01-10",
+    "2027-01-01 pack a third 10 until 2027-01-20",
+    "2027-01-01 trial a welcome 10 until 2027-01-20",
+    "2027-01-{each(10, 11)} extend a second until 2027-03-31",
+  ]))
+  expect meter.statement().grants.map(grant => copy grant.name)
+    == ["welcome", "first", "second", "third"]
 }
 
 test "the old meter loses no unit, and charges no excess beside an eligible grant" (
@@ -180,6 +193,35 @@ test "in both meters, an allowance gives the most units in force in each month" 
       expect Map.of(given, grant => (grant.name, Int(grant.left))) == most
       expect statement.granted == in_earlier_months + most.values().sum()
     }
+  }
+}
+
+test "in both meters, an extension brings back its grant as last seen, and touches no other" (
+  seed: u64,
+) {
+  // A correction could change a grant that no statement shows any more.
+  events = events_from(many_steps(seed).filter(step => step is not :correct(_, _)))
+  var older = OldAccount.open(), newer = Account.open(date("2027-01-01"))
+  var before = newer.statement(), last_seen = Map<Text, Grant>()
+  is_old = each(true, false)
+  for event in events {
+    _ = if is_old { older.apply(event) } else { newer.apply(event) }
+    after = if is_old { older.statement() } else { newer.statement() }
+    held = before.grants.filter(grant => event.day <= grant.last_day)
+    match event.action {
+      :give(grant) => last_seen[grant.name] = grant
+      :use(_) => for grant in held { last_seen[grant.name].left = 0 }  // Unless it's still listed.
+      :extend(extension) => {
+        extended = Grant { ..last_seen[extension.name], last_day: extension.last_day }
+        expected = held.filter(grant => grant.name != extension.name) + [extended]
+        expect Set.of(after.grants) == Set.of(expected.filter(grant => grant.left > 0))
+        expect (after.granted, after.used, after.due) == (before.granted, before.used, before.due)
+      }
+      else => {}
+    }
+
+    for grant in after.grants { last_seen[grant.name] = grant }
+    before = after
   }
 }
 

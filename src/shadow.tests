@@ -34,6 +34,36 @@ test "a correction can change what's owed while the holdings never differ" {
   expect (outcome.closing.older.due.excess, outcome.closing.newer.due.excess) == (10, 0)
 }
 
+test "a correction changes what an extension gave back, but not the excess in between" {
+  outcome = outcome_of([
+    "2027-01-01 pack a extra 100 until 2027-01-10",
+    "2027-01-02 use a before {each(10, 100)} of api",
+    "2027-01-15 use a between 5 of api",
+    "2027-01-31 month-end",
+    "2027-02-03 extend a extra until 2027-02-20",
+    "2027-02-04 use a after 20 of api",
+    "2027-02-05 refund a extra",
+    "2027-02-06 correct a before 30",
+    "2027-02-06 correct a between 8",
+  ])
+  expect outcome.agrees()
+  expect outcome.closing.newer.due == Bill { excess: 0, adjustment: 3, refunded: 50 }
+}
+
+test "a difference in an expired grant is reported at the line that extends it" {
+  outcome = outcome_of([
+    "2027-01-01 pack a long 10 until 2027-01-20",
+    "2027-01-01 pack a short 10 until 2027-01-10",
+    "2027-01-02 use a u 0 of api",
+    "2027-01-25 correct a u 4",
+    "2027-01-26 extend a short until 2027-01-26",
+  ])
+  difference = outcome.difference else panic("the meters drew on different packs")
+  expect difference.entry.line_number == 5 and difference.witness is not none
+  expect holdings(difference.statements.older) == ["short pack 10"]
+  expect holdings(difference.statements.newer) == ["short pack 6"]
+}
+
 fn holdings(statement: Statement) -> List<Text> {
   statement.grants.map(grant => "{grant.name} {grant.kind.name} {grant.left}").sorted()
 }
@@ -111,7 +141,7 @@ test "an old meter that raises an error, or gives no bill, stops the run" {
 // Lines that come in any order, with few names, and with days around the calendar's last month end.
 type Day = early | month_end | next_month | calendar_end
 type Name = x | y
-type Verb = allowance | trial | pack | use | correct | change | cancel | refund | month_end
+type Verb = allowance | trial | pack | use | correct | change | cancel | refund | extend | month_end
 data CarelessLine { day: Day, verb: Verb, customer: Name, name: Name, is_huge: Bool, until: Day }
 
 table date_of(day: Day) -> Str {
@@ -131,6 +161,7 @@ fn CarelessLine.written(self) -> Text {
     :use => "{start} of api"
     :correct => start
     :cancel | :refund => named
+    :extend => "{named} until {date_of(@until)}"
     :month_end => "{date_of(@day)} month-end"
   }
 }
