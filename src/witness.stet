@@ -24,7 +24,7 @@ pub fn find(meters: Meters, customer: Customer) -> Witness? {
   var nudges = probes.nudges(statements, meters.today(), features)
 
   // A difference that arose under earlier terms may lie between grants that are now alike.
-  if customer.entries.any(entry => entry.event.action is :change(_) | :cancel(_) | :refund(_)) {
+  if customer.entries.any(entry => alters_terms(entry.event)) {
     nudges.append(probes.emptying_differences(statements, meters.today(), features))
   }
 
@@ -35,6 +35,10 @@ pub fn find(meters: Meters, customer: Customer) -> Witness? {
   }
 
   none
+}
+
+fn alters_terms(event: Event) -> Bool {
+  event.action is :change(_) | :cancel(_) | :refund(_) | :extend(_)
 }
 
 // Lets months go by, until one has a day on which probes show the difference.

@@ -132,6 +132,29 @@ test "a difference between grants that are now alike shows only by way of a thir
   ]
 }
 
+// The new meter drew on the pack that was to end sooner. Both packs now end together.
+fn found_after_extending(middle_units: Units) -> List<Text> {
+  middle = "2027-01-01 pack a middle {middle_units} until 2027-06-30"
+  found_for([
+    "2027-01-01 pack a first 10 until 2027-01-20",
+    middle,
+    "2027-01-01 pack a last 10 until 2027-01-10",
+    "2027-01-02 use a u 0 of api",
+    "2027-01-03 extend a last until 2027-01-20",
+    "2027-01-04 correct a u 4",
+  ])
+}
+
+test "so does one between grants that an extension has made alike" {
+  expect found_after_extending(middle_units: 0) == ["not found"]
+  expect found_after_extending(middle_units: 5) == [
+    "2027-01-04 use a probe-1 10 of api",
+    "2027-01-21 use a probe-2 5 of api",
+    "2027-01-31 month-end",
+    "old 4, new 0",
+  ]
+}
+
 test "each difference gets further lines, which as a log give the bills that were reported" (
   steps: List<Step>,
 ) {
@@ -158,13 +181,13 @@ fn expect_true_witness(steps: [Step]) {
 }
 
 fn alters_a_grant(step: Step) -> Bool {
-  step is :change(_, _, _) | :cancel_allowance(_) | :cancel_trial(_) | :refund(_)
+  step is :change(_, _, _) | :cancel_allowance(_) | :cancel_trial(_) | :refund(_) | :extend(_, _)
 }
 
 // The search may only give up if a grant has been altered, and both meters are left with as many
 // units for the same features until the same days, before the month's end and after it.
 fn expect_made_alike(events: [Event]) {
-  expect events.any(event => event.action is :change(_) | :cancel(_) | :refund(_))
+  expect events.any(event => event.action is :change(_) | :cancel(_) | :refund(_) | :extend(_))
   var meters = Meters.open(events[0].day)
   for event in events { _ = meters.apply(event) }
 
