@@ -58,6 +58,27 @@ def with_altered_grants(seed, lines):
     return altered
 
 
+def with_extensions(seed, lines):
+    """Follows about 1 line in 5 with an extension of one of its customer's trials or packs, of any age."""
+    rng, extended, grants = random.Random(seed), [], {}
+    for line in lines:
+        extended.append(line)
+        if line.endswith("month-end"):
+            continue
+        day, verb, customer, name, *terms = line.split()
+        last_days = grants.setdefault(customer, {})
+        if verb in ("trial", "pack"):
+            last_days[name] = date.fromisoformat(terms[2])
+        elif verb in ("cancel", "refund"):
+            last_days.pop(name, None)
+        if last_days and rng.random() < 0.2:
+            name = rng.choice(list(last_days))
+            wanted = date.fromisoformat(day) + timedelta(days=rng.randrange(30))
+            last_days[name] = max(wanted, last_days[name] + timedelta(days=1))
+            extended.append(f"{day} extend {customer} {name} until {last_days[name]}")
+    return extended
+
+
 def run(lines):
     done = subprocess.run([os.environ["PROGRAM"]], input="\n".join(lines), capture_output=True, text=True)
     assert done.returncode == 1 and not done.stderr, (done.returncode, done.stderr)
@@ -95,3 +116,4 @@ check("many customers", random_log(1, 2000 * SCALE, 120, 400 * SCALE, grant_shar
 check("one busy customer", random_log(2, 1, 360, 10 * SCALE, grant_share=0.01 / SCALE))
 unaltered = random_log(3, 2000 * SCALE, 120, 400 * SCALE, grant_share=0.3)
 check("altered grants", with_altered_grants(3, unaltered), alters_grants=True)
+check("extended grants", with_extensions(4, with_altered_grants(4, unaltered)), alters_grants=True)
