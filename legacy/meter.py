@@ -8,7 +8,7 @@ from collections import namedtuple
 from datetime import timedelta
 from itertools import takewhile
 
-PAYING_ORDER = ["allowance", "rollover", "trial", "pack"]
+PAYING_ORDER = {"allowance": 0, "rollover": 1, "trial": 2, "pack": 3}
 ENTRIES_PER_PAGE = 32
 
 # A grant with no features pays for any.
@@ -57,8 +57,10 @@ class Books:
 
     def add_grant(self, _day, grant):
         self.granted += grant.left
-        self.grants.append(grant)
-        self.grants.sort(key=lambda each: PAYING_ORDER.index(each.kind))
+        index = len(self.grants)
+        while index and PAYING_ORDER[self.grants[index - 1].kind] > PAYING_ORDER[grant.kind]:
+            index -= 1
+        self.grants.insert(index, grant)
 
     def renew(self, day, plan):
         """Begins one of a plan's months, which may be its first."""
@@ -103,7 +105,7 @@ class Books:
             self.expired -= grant.left
         self.grants.append(grant._replace(last_day=last_day))
         # Allowances and rollover have no rank, and stay in their order.
-        self.grants.sort(key=lambda each: (PAYING_ORDER.index(each.kind), ranks.get(each.name, 0)))
+        self.grants.sort(key=lambda each: (PAYING_ORDER[each.kind], ranks.get(each.name, 0)))
 
     def withdraw(self, name, kind):
         """Removes a grant if it's held, and returns the units that it had left."""
@@ -115,11 +117,10 @@ class Books:
     def draw(self, _day, feature, units):
         for index, grant in enumerate(self.grants):
             if units and (not grant.features or feature in grant.features):
-                drawn = min(units, grant.left)
-                # _replace would be a good deal slower.
-                self.grants[index] = Grant(
-                    grant.name, grant.kind, grant.features, grant.last_day, grant.left - drawn, grant.rollover_cap
-                )
+                name, kind, features, last_day, left, rollover_cap = grant
+                # min and _replace would be a good deal slower.
+                drawn = units if units < left else left
+                self.grants[index] = Grant(name, kind, features, last_day, left - drawn, rollover_cap)
                 self.used += drawn
                 units -= drawn
         self.excess += units
@@ -253,6 +254,6 @@ class Meter:
             return books
 
         books = opening.copy()
-        for entry in entries:
-            books.post(*entry)
+        for day, method, arguments in entries:
+            books.post(day, method, arguments)
         return books

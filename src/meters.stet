@@ -50,7 +50,7 @@ pub fn Statements.holdings_differ(self) -> Bool {
     == (any grant in @older.grants { not @newer.grants.has(grant) }
       or any grant in @newer.grants { not @older.grants.has(grant) })
 
-  Set.of(@older.grants) != Set.of(@newer.grants)
+  @older.grants != @newer.grants and Set.of(@older.grants) != Set.of(@newer.grants)
 }
 
 pub fn Statements.due(self) -> Bills { Bills { older: @older.due, newer: @newer.due } }
