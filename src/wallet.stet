@@ -174,11 +174,16 @@ pub fn Wallet.extend(edit self, extension: Extension) {
     ended
   }
 
-  // Only its place in the list tells sort_for_paying its age, so the younger grants go after it.
-  @grants.push(Grant { ..extended, last_day })
-  younger = @names_by_age.since(name)
-  @grants.sort_by(grant => younger.has(grant.name))
-  sort_for_paying(edit @grants)
+  insert_by_age(edit @grants, Grant { ..extended, last_day }, @names_by_age.since(name))
+}
+
+// Only a grant's place in the list tells sort_for_paying its age, so the younger ones go after it.
+fn insert_by_age(edit grants: List<Grant>, take grant: Grant, younger: Set<Text>) {
+  claim is_permutation(grants, old grants + [old grant]) and is_soonest_first(grants)
+
+  grants.push(grant)
+  grants.sort_by(held => younger.has(held.name))
+  sort_for_paying(edit grants)
 }
 
 // Moves on to a later day. Grants that have run out are dropped too.
