@@ -1,6 +1,7 @@
 # Which Allowance Pays
 Before a billing system switches to new logic for drawing on credit, this command shadows the old
-one. It feeds a log of grants, usage, corrections, plan changes, refunds and month ends to two meters:
+one. It feeds a log of grants, usage, corrections, plan changes, refunds, extensions and month ends
+to two meters:
 
 - **The old meter,** in Python (legacy/meter.py), draws by kind: allowances, rollover, trials, packs.
 - **The new meter,** in Stet (src/wallet.stet), draws from the eligible grant that expires soonest.
@@ -20,6 +21,10 @@ A billing team should expect these, which are all intended:
 - **The new meter's bill can be higher than the old meter's.** Soonest first never gives way to spare
   a customer a charge. A trial for any feature pays for searches before a search-only allowance that
   expires later, even if other features then run into excess.
+- **A cut or a cancellation on the 1st leaves that month's units,** since the month end has already
+  given the allowance. It has to be logged before the previous month's end to apply to that month.
+- **Holdings that differ are a difference, even where no bill could show it.** The exit code is 1,
+  and the report says that no further usage was found.
 
 ## Running it
 It takes Python 3.11 or later to build.
@@ -57,6 +62,7 @@ it, and exits with 2 without that.
     DATE change    CUSTOMER NAME UNITS [rollover CAP]
     DATE cancel    CUSTOMER NAME
     DATE refund    CUSTOMER NAME
+    DATE extend    CUSTOMER NAME until DATE
     DATE month-end
 
 - Lines go in date order, and each month is ended on its last day before the next begins. Blank
@@ -72,13 +78,16 @@ it, and exits with 2 without that.
 - `cancel` stops a trial at once. An allowance pays until the month ends, with a cap of 0, and isn't
   given again. Neither `change` nor `cancel` touches rollover that's already held.
 - `refund` takes back what's left of a pack. Those units come off the units granted.
-- Those three name an earlier grant of the right kind, which hasn't been canceled or refunded.
+- `extend` gives a trial or a pack a later last day, which can't be before the line's own date. If the
+  grant had expired, the customer has again what was left in it. It doesn't pay for earlier uses, and
+  a grant that's used up gets no units.
+- Those four name an earlier grant of the right kind, which hasn't been canceled or refunded.
 - A bill counts excess units, which are those that no grant paid for. There are no prices.
 - Refunded units are a figure of their own, as in `5 (70 refunded)`. If a correction changes what a
   refund took back, the next bill has the difference, which may be negative.
 
 ## How long it takes
-A million lines take up to about a minute, but two things can make a log slower.
+A million lines take up to about a minute, but three things can make a log slower.
 
 Each correction replays its customer's lines since the use, and the holdings are compared after each
 one. So a batch's time grows with its uses times its corrections. These are for one customer's month,
@@ -92,9 +101,13 @@ with the corrections spread evenly over it, on a four-core machine:
 A batch takes longer if grants are given, run out or expire every few dozen uses, or if the uses are
 of dozens of features, since the old meter can then replay fewer of them together. Seven changes,
 cancellations and refunds in the month add about a quarter to the first time, and little to the second.
+So do seven extensions.
 
 Each line also costs more the more grants its customer holds. Giving one customer 3,000 packs takes
-about 15 seconds.
+up to about 15 seconds.
+
+An extension looks back through its customer's later trials and packs. If one customer has used up
+3,000 packs, extending them all takes 1.5 seconds, and for 10,000 it takes 16.
 
 ## What's proved
 These hold in the new meter, for every event that it's given (`Account.apply`), and again for each
@@ -117,6 +130,10 @@ event that a correction replays. src/rules.stet has their exact terms.
   What's left of a canceled trial expires. No other grant is touched.
 - A refund removes the pack that it names, and no other grant. Just the units left in it are counted
   as refunded and come off the units granted, and none of them is counted as used or expired.
+- An extension gives the grant that it names the new last day, and changes nothing else about it. A
+  trial or a pack that had expired or run out comes back as it was when it last did so, and just those
+  units come off the units expired. No other grant is touched, and nor are the units granted, used or
+  in excess. The rules above then have it pay through its new last day, and never after.
 - A correction changes the units of the use that it names, up or down, and nothing else in the
   history. The customer then holds and owes just what that history gives when it's played from the
   start, in which the correction's own line only moves the date on.
@@ -138,21 +155,24 @@ order.
 - Each statement from Python has to add up in the same way, or the run stops.
 - Suggested usage is run through copies of both meters, and reported only if their bills differ.
 - The new meter panics if a use's name is repeated, a correction names no use, a change names no
-  allowance, a day goes back, or a grant has already expired. The log refuses all of these first.
+  allowance, an extension names no grant, a day goes back, or a grant is given or extended until a day
+  that has passed. The log refuses all of these first.
 
 ## What's only tested
-- Which of two grants that expire on the same day pays first, and so that a changed allowance keeps
-  its age. That, and the rest of the new meter, is compared with a model that spends one unit at a time.
+- Which of two grants that expire on the same day pays first, and so that a changed allowance or an
+  extended grant keeps its age. That, and the rest of the new meter, is compared with a model that
+  spends one unit at a time.
 - All of the Python meter: that it loses no unit, that a correction gives what the right number
   would have, and that it differs from the new one only in its choice of grant.
 - That a large batch of corrections is done in good time (test/batches.py).
 - That a copy of the Python meter shares nothing with it, so the search can't change the log's bills.
 - Reading the log, and that both meters can run every log that's accepted. It's the log that refuses
-  a grant of the wrong kind, or one that's been canceled or refunded.
+  a grant of the wrong kind, or one that's been canceled or refunded, and an extension that adds no day.
 - That both meters are fed each line, that the statements and bills compared are each meter's own,
   and that the first difference is the one noted.
 - Writing the report, and the exit code, even if the old meter's process dies.
 - That the search finds usage. In the tests' random logs it does for every difference, except where
-  a change, a cancellation or a refund has left both meters with as many units for the same features
-  and days. Most of those can't show on any bill, but a few could, and are missed. The report says
-  when it finds none. What it finds isn't always the least that would do.
+  a change, a cancellation, a refund or an extension has left both meters with as many units for the
+  same features and days, once rollover is counted. Most of those can't show on any bill, but a few
+  could, and are missed. The report says when it finds none. What it finds isn't always the least that
+  would do.
