@@ -110,10 +110,9 @@ An extension looks back through its customer's later trials and packs. If one cu
 3,000 packs, extending them all takes 1.5 seconds, and for 10,000 it takes 16.
 
 ## What's proved
-These hold in the new meter, for every event that it's given (`Account.apply`), and again for each
-event that a correction replays. src/rules.stet has their exact terms.
-- An account starts empty. Units granted always equal units used, expired and remaining, and they do
-  on each statement too.
+These hold in the new meter at every line, including those that a correction replays.
+src/rules.stet has their exact terms.
+- An account starts empty. Units granted always equal units used, expired and remaining.
 - A grant or an allowance adds just the units, features and last day that it names. Units expire
   only after their last day, for being above a rollover cap, or when their trial is canceled.
 - A use is paid for only by grants that cover its feature and haven't expired. A grant pays only once
@@ -121,35 +120,38 @@ event that a correction replays. src/rules.stet has their exact terms.
 - A use runs into excess only if every eligible grant is then empty. Units paid by grants and excess
   units add up to the corrected usage.
 - A month end keeps each allowance's unused units up to its cap, for one month and the same features.
-  It keeps all other units that haven't expired, gives each allowance that isn't canceled afresh,
-  on its latest terms, and adds nothing else.
-- A change brings what its allowance has given this month up to the new units, if they're more, and
-  adds just that difference to this month's grant. That grant has the new cap and the same features.
-  No other grant is touched, and no earlier excess is paid for.
-- A canceled allowance keeps this month's units, with a cap of 0, and is dropped at the month end.
-  What's left of a canceled trial expires. No other grant is touched.
-- A refund removes the pack that it names, and no other grant. Just the units left in it are counted
-  as refunded and come off the units granted, and none of them is counted as used or expired.
-- An extension gives the grant that it names the new last day, and changes nothing else about it. A
-  trial or a pack that had expired or run out comes back as it was when it last did so, and just those
-  units come off the units expired. No other grant is touched, and nor are the units granted, used or
-  in excess. The rules above then have it pay through its new last day, and never after.
-- A correction changes the units of the use that it names, up or down, and nothing else in the
-  history. The customer then holds and owes just what that history gives when it's played from the
-  start, in which the correction's own line only moves the date on.
+  It keeps all other units that haven't expired. Each allowance that isn't canceled is given afresh,
+  on its latest terms, and nothing else is added.
+- A change sets an allowance's cap at once, and keeps its features. If the new units are more than it
+  has given this month, just the difference is added.
+- A canceled allowance keeps this month's units, rolls none over, and isn't given again. What's left
+  of a canceled trial expires.
+- A refund takes back just what's left in the pack, which is nothing if it has expired. Those units
+  come off the units granted, and aren't counted as used or expired.
+- An extended trial or pack keeps its units and features, and can pay through its new last day and
+  never after. If it had ended, it gets back just what was left then, and those units come off the
+  units expired.
+- A change, a cancellation, a refund or an extension alters no other grant's units or last day, and
+  doesn't pay for earlier excess.
+- A correction changes the units of the use that it names, and no other line. The customer then
+  holds and owes just what they would have if the right number had been recorded.
 - A bill has the month's own excess, and an adjustment that makes the bills so far add up to the
   excess so far. The refunds on the bills, issued and due, add up to those of the corrected history.
 
 And in comparing the meters:
-- A difference in holdings is noted only for two statements that really differ: one has a grant that
-  the other doesn't, with the same units left. That every difference gets noted is only tested.
-- A customer's outcome has a pair of bills for each of their month ends. It counts as agreeing just
-  if no difference in holdings was noted, each pair is equal, and the same is due at the end.
-- No report is written, and no verdict given, unless at least one customer has been compared.
+- A customer counts as agreeing just when no difference in holdings was noted, the two bills are
+  equal at each of their month ends, and the same is due at the end of the log.
+- A difference in holdings that's noted is real. That every one gets noted is only tested.
+- There's no report or verdict unless at least one customer has been compared. That all of them are
+  compared, and count towards the verdict, is only tested.
 
-Otherwise the proofs stop at the new meter's edge, and at a customer's outcome. They say nothing
-about the Python, or about a call that panics, as the new meter does at an event that's out of
-order.
+The proofs leave these out:
+- **Ties.** Which of two grants that expire on the same day pays first isn't proved. So neither is the
+  rule that a changed or extended grant keeps its age.
+- **Bad lines.** Refusing them isn't proved, and that refusal is all that stops a canceled or refunded
+  grant from being extended.
+- **Crashes.** The rules hold if the new meter finishes a line. It isn't proved never to crash.
+- **The Python meter, reading the log, finding further usage and writing the report.**
 
 ## What's checked as it runs
 - Each statement from Python has to add up in the same way, or the run stops.
