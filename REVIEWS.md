@@ -5,7 +5,7 @@ I found two bugs, both of speed, and no wrong holding, bill or exit code. Times 
 program on a four-core machine.
 
 ### What I tried
-- About 285,000 random customers, with every kind of line, against a separate model of both meters.
+- About 245,000 random customers, with every kind of line, against a separate model of both meters.
   The first difference, the holdings, bills and totals, and each suggested usage's bill all matched.
   Where the report found no usage, I searched for some at random.
 - 2^63 - 1 units, years 1 and 9999, a leap day, malformed numbers and dates, keywords as names,
