@@ -90,3 +90,97 @@ README.md or NOTES.md allows each of these, but each could hurt a user.
 
 5. **Refunding an expired pack gives back nothing, unless it's extended first.** A pack that expired
    with 10 units refunds 0. Extend it to today and then refund it, and it refunds 10. Is that meant?
+
+## 2027-01-07, a second review, at 67fe93e
+The code is the same as in the review above, so its findings still stand. I found two more bugs of
+speed and a slip in the report's last line, and no wrong holding, bill or exit code. Times are for
+`stet build`'s program on a four-core machine, where README.md's two batches take 4.3 s and 7 s.
+
+### What I tried
+- Long histories: 6,300 random customers with about 270 lines each, of every kind, and corrections
+  that reach back as far as six months. The first difference, holdings, bills and totals all matched
+  a separate model, as did the bill for each suggested usage.
+- Ties: 117,000 short random customers whose grants all end at month ends, with overlapping features
+  and caps, and no change, cancellation, refund or extension. They matched the model too, and the
+  search found usage for every one of their 50,000 differences.
+- The search's cost, with many customers who differ, a long history, and many features or allowances.
+- A log that's emptied or replaced while it's read, a named pipe, UTF-16, and a name that isn't UTF-8.
+- Signals, a stalled Python, too little memory, closed standard streams, a missing main.foreign, a
+  stray meter.py on PYTHONPATH, and eight runs at once. None gave a false verdict, and no signal left
+  a process behind.
+
+### Bug 1: a large log takes minutes if many of its customers differ
+Each customer here has two ordinary packs and one use.
+
+    for n in range(333_333):
+        print(f"2027-01-01 pack c{n} long 100 until 2028-12-31")
+        print(f"2027-01-01 pack c{n} short 100 until 2027-12-31")
+        print(f"2027-01-01 use c{n} u 10 of api")
+
+- **Right:** about a minute, which README.md gives for a million lines. None of its three exceptions
+  applies, and the log has no month end. If both packs end on 2027-12-31, the meters agree, in 35 s.
+- **Seen:** the report, after **217 s** and with **2.6 GB** of memory. It's worse if the packs last
+  longer. With 2032-12-31 and 2031-12-31, just 30,000 customers (90,000 lines) take **68 s**, against
+  3.5 s with those dates swapped, when the meters agree.
+
+### Bug 2: the search takes minutes for one busy customer who uses many features
+This has no extension and no far date, unlike the first review's slow search.
+
+    print("2027-01-01 allowance a base 1000000 rollover 100")
+    for n in range(200_000):
+        print(f"2027-01-02 use a u{n} 1 of f{n % 1000}")
+    print("2027-01-03 pack a extra 1000 until 2027-01-31")
+    print("2027-01-03 use a late 0 of f0")
+    print("2027-01-04 cancel a base")
+    print("2027-01-05 correct a late 4")
+
+- **Right:** the 12-line report, with "No further usage was found", in under 10 s. There are two
+  grants, and the one correction is of a use two lines before it. Without the `correct` line the log
+  takes 8.5 s, and without the `cancel` line, when usage is found, 7.2 s.
+- **Seen:** that report, after **150 s**. With 100 features it takes about 17 s.
+
+### Bug 3 (cosmetic): the verdict writes its two counts differently
+- **Input:** bug 1's log.
+- **Right:** "The meters differ on 333,333 of 333,333 customers."
+- **Seen:** "The meters differ on 333333 of 333,333 customers."
+
+### For the owner to decide
+README.md or NOTES.md allows each of these, but each could hurt a user.
+
+1. **A harmless first difference hides a later one that would cost money.** Only a customer's first
+   difference is shown and searched.
+
+       2027-01-01 pack a p1 100 until 2027-12-31
+       2027-01-01 pack a p2 100 until 2027-06-30
+       2027-01-02 use a u1 0 of api
+       2027-01-03 extend a p2 until 2027-12-31
+       2027-01-04 correct a u1 10
+       2027-01-05 trial a t 50 until 2027-01-20
+       2027-01-05 allowance a base 100
+       2027-01-06 use a u2 50 of api
+
+   The report shows only the two packs, and says "No further usage was found" and "No bill in the log
+   differs". Yet add `2027-01-21 use a u3 290 of api`, and 50 is due in the old meter and 0 in the new.
+   When the search finds nothing, should it try again from the log's end?
+
+2. **`for anything` makes a grant that pays for almost nothing, and the report hides that.** The
+   report's own word for an unlimited grant is "anything", so someone may well write it in a log.
+
+       2027-01-01 allowance a base 100
+       2027-01-01 trial a t 50 until 2027-01-20 for anything
+       2027-01-02 use a u 30 of api
+
+   The meters "agree", and `--all` shows that both grants pay for "anything". Without those two words
+   the meters differ. Should that feature's name be refused, or be printed another way?
+
+3. **A mistyped customer is a new customer.** If `acme` has that allowance and an unlimited trial, and
+   the use says `Acme`, then "The meters agree on 2 customers", where they'd have differed. Should the
+   report mention customers who have uses but never had a grant?
+
+4. **An upgrade that doesn't repeat `rollover` forfeits the month's unused units.** After
+   `allowance a base 100 rollover 100` and `change a base 200`, the month end expires all 200, in both
+   meters and with no warning. Should a change that names no cap keep the old one?
+
+5. **README.md's slow cases multiply.** Its 3,000 used-up packs, all extended, take 2.2 s. Then correct
+   the last 100 of their uses, and the 9,100 lines take 81 s, though its table has 3,000 corrections
+   take 2.5 s. Is that acceptable?
