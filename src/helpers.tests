@@ -110,6 +110,33 @@ pub fn quiet_steps(seed: u64) -> List<Step> {
   steps
 }
 
+// A few grants, a use of nothing, new terms for most of the grants, and the use's correction. The
+// meters chose by the earlier terms, so they often differ just in grants that are now alike.
+pub fn altered_events(edit rng: random.Rng, new_last_days: [Str]) -> List<Event> {
+  var given = List<Text>(), altered = List<Text>()
+  for number in 0..2 + rng.below(4) {
+    (named, units) = ("a g{number}", 1 + rng.below(8))
+    scope = ["", "", "", "", " for api", " for api,export"][rng.below(6)]
+    kind = ["allowance", "allowance", "trial", "pack", "pack"][rng.below(5)]
+    if kind == "allowance" {
+      given.push("2027-01-01 allowance {named} {units} rollover {rng.below(3) * 4}{scope}")
+      match rng.below(6) {
+        0 => altered.push("2027-01-03 cancel {named}")
+        1 => altered.push("2027-01-03 change {named} {rng.below(9)} rollover {rng.below(9)}")
+        else => {}
+      }
+    } else {
+      given.push("2027-01-01 {kind} {named} {units} until 2027-01-{10 + rng.below(3)}{scope}")
+      last_day = new_last_days[rng.below(new_last_days.size)]
+      if rng.below(8) > 0 { altered.push("2027-01-03 extend {named} until {last_day}") }
+    }
+  }
+
+  given.push("2027-01-02 use a u 0 of api")
+  altered.push("2027-01-04 correct a u {1 + rng.below(8)}")
+  events_in((given + altered).map(text => text[..]))
+}
+
 // Counts back from the newest name, whose grant is the likeliest to have units left.
 fn position_of(which: u8, names: [Text]) -> Size { names.size - 1 - Int(which) % names.size }
 

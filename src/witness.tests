@@ -1,11 +1,19 @@
+import random
 import time { Date }
-import ./helpers { Step, customer_with, date, events_from, events_in, many_steps }
+import ./helpers { Step, altered_events, customer_with, date, events_from, events_in, many_steps }
 import ./lines
 import ./meters { Statements }
+import ./old_meter { OldMeter }
 import ./shadow { Outcome }
 
 fn outcome_of(events: [Event]) -> Outcome {
   shadow.run(customer_with(events) else panic("the test has a customer"))
+}
+
+fn fed(events: [Event]) -> Meters {
+  var meters = Meters.open(events[0].day)
+  for event in events { _ = meters.apply(event) }
+  meters
 }
 
 // The further lines, and then each meter's excess on the last bill.
@@ -188,9 +196,7 @@ fn alters_a_grant(step: Step) -> Bool {
 // units for the same features until the same days, before the month's end and after it.
 fn expect_made_alike(events: [Event]) {
   expect events.any(event => event.action is :change(_) | :cancel(_) | :refund(_) | :extend(_))
-  var meters = Meters.open(events[0].day)
-  for event in events { _ = meters.apply(event) }
-
+  var meters = fed(events)
   month_end = meters.today().year_month().last_day()
   expect_same_units(meters.statements(), month_end)
   expect meters.apply(Event { day: month_end, action: :end_month }) is some(bills)
@@ -207,4 +213,24 @@ fn expect_same_units(statements: Statements, through: Date) {
   }
 
   expect gaps.all((_, gap) => gap == 0)
+}
+
+fn calls_to_python() -> Int { OldMeter.apply.calls.size + OldMeter.statement.calls.size }
+
+// Calls to Python take most of a search's time, and a fork copies the customer's whole history.
+test "a search costs little more than the lines that it suggests, however long grants last" (
+  seed: u64,
+) {
+  var rng = random.new(seed)
+  last_days =
+    each(["2031-06-15", "2031-06-30"], ["2027-01-31", "2027-02-28"], ["9999-11-30", "9999-12-31"])
+  for _ in 0..20 {
+    events = altered_events(edit rng, last_days)
+    customer = customer_with(events) else panic("the test has a customer")
+    meters = fed(events)
+    (calls, forks) = (calls_to_python(), OldMeter.fork.calls.size)
+    suggested = find(meters, customer)?.events.size else 0
+    expect calls_to_python() - calls <= suggested + 6
+    expect OldMeter.fork.calls.size - forks <= 1
+  }
 }
