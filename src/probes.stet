@@ -5,6 +5,69 @@ import ./meters { Statements }
 
 pub data Probe { day: Date, feature: Text, units: Total }
 
+// The calendar's last month can't be ended, so no bill shows what's held after this day.
+const last_billed_day = Date { year: 9999, month: 11, day: 30 }
+
+// The first day on which the meters would have different units to spend, if nothing more were used.
+// Later months' allowances are the same in both, so only what's held now can bring such a day.
+pub fn showing_day(statements: Statements, today: Date) -> Date? {
+  first_uneven_day(statements.older.grants, statements.newer.grants, today)
+}
+
+// The same, after one more use. Until that use, the meters have to have as much to spend.
+pub fn showing_day_after(statements: Statements, probe: Probe) -> Date? {
+  older = left_after(statements.older.grants, probe)
+  newer = left_after(statements.newer.grants, probe)
+  first_uneven_day(older, newer, probe.day)
+}
+
+// A statement lists its grants in the order in which they pay.
+fn left_after(take grants: List<Grant>, probe: Probe) -> List<Grant> {
+  var unpaid = probe.units
+  for edit grant in grants {
+    if not grant.covers(probe.feature) { continue }
+    drawn = min(Total(grant.left), unpaid)
+    grant.left -= Int(drawn)
+    unpaid -= drawn
+  }
+
+  grants
+}
+
+fn first_uneven_day(older: [Grant], newer: [Grant], today: Date) -> Date? {
+  if not uneven_grants(older, newer).is_empty() { return today }
+  var gaps = Map<(List<Text>, Date), Total>()
+  for lot in lots(older) {
+    gaps.get_or_insert((lot.features, lot.last_day), 0) += lot.left
+  }
+
+  for lot in lots(newer) {
+    gaps.get_or_insert((lot.features, lot.last_day), 0) -= lot.left
+  }
+
+  uneven_until = gaps.filter_map((terms, gap) => if gap != 0 { some(terms.1) } else { none })
+  (try uneven_until.min()).plus_days(1)
+}
+
+// Splits the grants by the last day on which their units could affect a bill, in paying order. An
+// allowance's last units, up to its cap, would roll over, and so last for another month.
+fn lots(grants: [Grant]) -> List<Grant> {
+  var split = List<Grant>()
+  for grant in grants {
+    kept = min(grant.left, grant.rollover_cap)
+    last_day = min(grant.last_day, last_billed_day)
+    if grant.left > kept {
+      split.push(Grant { ..grant, last_day, left: grant.left - kept })
+    }
+
+    if kept == 0 { continue }
+    next_month = last_day.year_month().plus_months(1) else panic("a billed month has a next one")
+    split.push(Grant { ..grant, last_day: min(next_month.last_day(), last_billed_day), left: kept })
+  }
+
+  split
+}
+
 // Returns probes for the first day of this month on which any would show a difference, or no probes
 // if there's no such day. `features` has all that the grants list, and one that none does.
 //

@@ -1,9 +1,10 @@
 // Searches for further usage that makes a difference in holdings show on a bill. The usage is run
 // through copies of both real meters, so the bills in the answer are theirs and not a forecast.
+import time { Date }
 import ./event_log { Customer }
 import ./events { Event, Usage }
 import ./grants { Total, Units }
-import ./meters { Bills, Meters }
+import ./meters { Bills, Meters, Statements }
 import ./probes { Probe }
 
 // Uses and month ends that could follow the log's line, and the bills at the last month end.
@@ -14,24 +15,43 @@ pub type Witness { pub readonly events: List<Event>, pub readonly bills: Bills }
 type Rehearsal { meters: Meters, events: List<Event> = [], last_number: Size = 0 }
 
 pub fn find(meters: Meters, customer: Customer) -> Witness? {
-  features = features_to_try(customer)
-  if by_waiting(Rehearsal { meters: meters.fork() }, customer, features) is some(found) {
-    return found
+  var rehearsal = Rehearsal { meters: meters.fork() }, statements = meters.statements()
+  if not statements.due().differ() {
+    features = features_to_try(customer)
+    day = try (probes.showing_day(statements, meters.today())
+      else rehearsal.nudge(statements, customer, features))
+    while rehearsal.today().year_month() < day.year_month() { _ = try rehearsal.end_month() }
+    if not rehearsal.events.is_empty() { statements = rehearsal.meters.statements() }
+    for probe in probes.revealing(statements, rehearsal.today(), features) {
+      rehearsal.use(probe, customer)
+    }
   }
 
+  bills = try rehearsal.end_month()
+  if bills.differ() { Witness { events: rehearsal.events, bills } } else { none }
+}
+
+fn Rehearsal.today(self) -> Date { @meters.today() }
+
+// Adds a use after which waiting would show the difference, and returns the day on which it would.
+fn Rehearsal.nudge(
+  edit self,
+  statements: Statements,
+  customer: Customer,
+  features: [Text],
+) -> Date? {
   // A rollover cap can wipe the difference out, unless an allowance is brought below it first.
-  statements = meters.statements()
-  var nudges = probes.nudges(statements, meters.today(), features)
+  var nudges = probes.nudges(statements, @today(), features)
 
   // A difference that arose under earlier terms may lie between grants that are now alike.
   if customer.entries.any(entry => alters_terms(entry.event)) {
-    nudges.append(probes.emptying_differences(statements, meters.today(), features))
+    nudges.append(probes.emptying_differences(statements, @today(), features))
   }
 
   for nudge in nudges {
-    var rehearsal = Rehearsal { meters: meters.fork() }
-    rehearsal.use(nudge, customer)
-    if by_waiting(rehearsal, customer, features) is some(found) { return found }
+    day = probes.showing_day_after(statements, nudge) else continue
+    @use(nudge, customer)
+    return day
   }
 
   none
@@ -39,22 +59,6 @@ pub fn find(meters: Meters, customer: Customer) -> Witness? {
 
 fn alters_terms(event: Event) -> Bool {
   event.action is :change(_) | :cancel(_) | :refund(_) | :extend(_)
-}
-
-// Lets months go by, until one has a day on which probes show the difference.
-fn by_waiting(take rehearsal: Rehearsal, customer: Customer, features: [Text]) -> Witness? {
-  loop {
-    statements = rehearsal.meters.statements()
-    if not statements.due().differ() {
-      if not statements.holdings_differ() { return none }
-      for probe in probes.revealing(statements, rehearsal.meters.today(), features) {
-        rehearsal.use(probe, customer)
-      }
-    }
-
-    bills = try rehearsal.end_month()
-    if bills.differ() { return Witness { events: rehearsal.events, bills } }
-  }
 }
 
 // Adds uses that the log would accept: their names are new, and each one's units fit on a line.
@@ -72,7 +76,7 @@ fn Rehearsal.use(edit self, probe: Probe, customer: Customer) {
 
 // Returns none in the calendar's last month, which can't be ended.
 fn Rehearsal.end_month(edit self) -> Bills? {
-  day = @meters.today().year_month().last_day()
+  day = @today().year_month().last_day()
   if day.plus_days(1) is none { return none }
   @play(Event { day, action: :end_month })
 }

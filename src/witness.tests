@@ -95,6 +95,18 @@ test "nothing is found if it could only show on a bill after the calendar's end"
   ]) == ["not found"]
 }
 
+test "a difference that can only show at a distant expiry is found, with every month end" {
+  found = found_for([
+    "2027-01-01 allowance a base 100",
+    "2027-01-01 pack a endless 10 until 9999-12-31",
+    "2027-01-01 pack a distant 10 until 2127-01-15",
+    "2027-01-02 use a u 104 of api",
+  ])
+  expect found.size == 1200 + 3 and found[..1200].all(line => line.ends_with("month-end"))
+  expect found[1200..]
+    == ["2127-01-16 use a probe-1 110 of api", "2127-01-31 month-end", "old 4, new 0"]
+}
+
 test "the search keeps the terms in force at its line, and not earlier or later ones" {
   expect found_for([
     "2027-01-01 allowance a base 100",
