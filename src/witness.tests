@@ -175,6 +175,26 @@ test "so does one between grants that an extension has made alike" {
   ]
 }
 
+// The new meter drew on the pack, which was to end sooner, and the old one on an allowance.
+fn with_three_allowances(units: [Int], caps: [Int], pack: Int, corrected: Int) -> List<Event> {
+  events_in([
+    "2027-01-01 allowance a base {units[0]} rollover {caps[0]}",
+    "2027-01-01 allowance a team {units[1]} rollover {caps[1]}",
+    "2027-01-01 allowance a bonus {units[2]} rollover {caps[2]}",
+    "2027-01-01 pack a p {pack} until 2027-01-31",
+    "2027-01-02 use a u 0 of api",
+    "2027-01-03 extend a p until 2027-02-28",
+    "2027-01-04 correct a u {corrected}",
+  ])
+}
+
+test "a difference shows if only one meter is brought below another allowance's cap" {
+  events = with_three_allowances([100, 50, 40], caps: [100, 50, 10], pack: 50, corrected: 10)
+  witness = outcome_of(events).difference?.witness
+  expect witness is some(found)
+    and outcome_of(events + found.events).months.last()?.bills == found.bills
+}
+
 test "each difference gets further lines, which as a log give the bills that were reported" (
   steps: List<Step>,
 ) {
