@@ -228,7 +228,10 @@ fn alters_a_grant(step: Step) -> Bool {
 // units for the same features until the same days, before the month's end and after it.
 fn expect_made_alike(events: [Event]) {
   expect events.any(event => event.action is :change(_) | :cancel(_) | :refund(_) | :extend(_))
-  var meters = fed(events)
+  expect_alike_through_month_end(fed(events))
+}
+
+fn expect_alike_through_month_end(take meters: Meters) {
   month_end = meters.today().year_month().last_day()
   expect_same_units(meters.statements(), month_end)
   expect meters.apply(Event { day: month_end, action: :end_month }) is some(bills)
@@ -245,6 +248,57 @@ fn expect_same_units(statements: Statements, through: Date) {
   }
 
   expect gaps.all((_, gap) => gap == 0)
+}
+
+// Tries every use that today allows on the real meters, with no thought for which might tell.
+fn expect_no_use_shows(meters: Meters, features: [Str]) {
+  for feature in features {
+    var used = meters.fork()
+    for number in 0..=Int(meters.statements().older.remaining()) {
+      expect_alike_through_month_end(used.fork())
+      usage = Usage { name: "try-{number}", feature, units: 1 }
+      _ = used.apply(Event { day: used.today(), action: :use(usage) })
+    }
+  }
+}
+
+// Returns whether the search gave up on the last line's difference. What it finds has to be true.
+fn gives_up_on(events: [Event]) -> Bool {
+  difference = outcome_of(events).difference else return false
+  witness = difference.witness else return true
+  expect outcome_of(events + witness.events).months.last()?.bills == witness.bills
+  false
+}
+
+test "the search only gives up if no usage in the line's month could show on a bill" (seed: u64) {
+  var rng = random.new(seed)
+  features = ["api", "export", "other"]
+  for _ in 0..40 {
+    events = altered_events(edit rng, ["2027-01-31", "2027-02-28", "2027-02-28", "2027-02-28"])
+    if not gives_up_on(events) { continue }
+    var meters = fed(events)
+    expect_no_use_shows(meters, features)
+
+    // Nor could several uses, of different features on different days.
+    for day in ["2027-01-04", "2027-01-11", "2027-01-12", "2027-01-31"] {
+      usage = Usage { name: day, feature: features[rng.below(3)], units: rng.below(6) }
+      _ = meters.apply(Event { day: date(day), action: :use(usage) })
+      expect_alike_through_month_end(meters.fork())
+    }
+  }
+}
+
+test "with allowances of any units and caps, nor could any in the next month" (seed: u64) {
+  var rng = random.new(seed)
+  for _ in 0..20 {
+    (units, caps) = (List.filled_by(3, _ => rng.below(9)), List.filled_by(3, _ => rng.below(12)))
+    events = with_three_allowances(units, caps, pack: rng.below(9), corrected: rng.below(9))
+    if not gives_up_on(events) { continue }
+    var meters = fed(events)
+    expect_no_use_shows(meters, ["api"])
+    _ = meters.apply(Event { day: date("2027-01-31"), action: :end_month })
+    expect_no_use_shows(meters, ["api"])
+  }
 }
 
 fn calls_to_python() -> Int { OldMeter.apply.calls.size + OldMeter.statement.calls.size }
