@@ -86,6 +86,16 @@ it, and exits with 2 without that.
 - Refunded units are a figure of their own, as in `5 (70 refunded)`. If a correction changes what a
   refund took back, the next bill has the difference, which may be negative.
 
+## What the search can miss
+It finds usage if the meters have different units to spend, now or after an expiry however distant,
+or if any usage in the rest of the line's month could make that so. If they then roll different units
+over, it tries the next month in the same way. So "No further usage was found" still leaves these:
+- **A new difference in a later month.** Meters can part there even if they hold the same today, as
+  when an allowance has rollover beside it, or a pack ends in the middle of that month.
+- **Other kinds of line.** The search adds only uses and month ends. A new grant, a correction, a
+  change, a cancellation, a refund or an extension may still make the difference cost money.
+- **December 9999,** which can't be ended, and so has no bill.
+
 ## How long it takes
 A million lines take up to about a minute, but three things can make a log slower.
 
@@ -173,8 +183,5 @@ The proofs leave these out:
 - That both meters are fed each line, that the statements and bills compared are each meter's own,
   and that the first difference is the one noted.
 - Writing the report, and the exit code, even if the old meter's process dies.
-- That the search finds usage. In the tests' random logs it does for every difference, except where
-  a change, a cancellation, a refund or an extension has left both meters with as many units for the
-  same features and days, once rollover is counted. Most of those can't show on any bill, but a few
-  could, and are missed. The report says when it finds none. What it finds isn't always the least that
-  would do.
+- That the search finds usage, and misses only what's listed above. Where it finds none in the tests'
+  random logs, they try every use that the day allows. What it finds isn't always the least that would do.

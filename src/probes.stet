@@ -84,6 +84,46 @@ pub fn revealing(statements: Statements, today: Date, features: [Text]) -> List<
   []
 }
 
+// Returns uses for which the meters would draw units with different features or last days, when
+// there's no showing day without one. There's one for each feature that has any, except that of
+// features that the same grants cover, only the first counts.
+//
+// If there are none, no usage this month can help. The meters then draw alike for every feature,
+// and a use or an expiry takes the same from both, so they go on drawing alike.
+pub fn partings(statements: Statements, today: Date, features: [Text]) -> List<Probe> {
+  (older_lots, newer_lots) = (lots(statements.older.grants), lots(statements.newer.grants))
+  var probes = List<Probe>(), seen = Set<List<Stretch>>()
+  for feature in features {
+    (older, newer) = (stretches(older_lots, feature), stretches(newer_lots, feature))
+    if older == newer or not seen.add(older) { continue }
+    var at = 0
+    while older[at] == newer[at] { at += 1 }  // Both end at the same total.
+    probes.push(Probe { day: today, feature, units: max(older[at].end, newer[at].end) })
+  }
+
+  probes
+}
+
+// Units that are alike, and pay one after another. A use of `end` units would just take the last.
+data Stretch { features: List<Text>, last_day: Date, end: Total }
+
+fn stretches(paying: [Grant], feature: Str) -> List<Stretch> {
+  var found = List<Stretch>(), end: Total = 0
+  for lot in paying {
+    if not lot.covers(feature) { continue }
+    end += lot.left
+    if edit found.last() is some(last)
+        and last.features == lot.features
+        and last.last_day == lot.last_day {
+      last.end = end
+    } else {
+      found.push(Stretch { features: lot.features, last_day: lot.last_day, end })
+    }
+  }
+
+  found
+}
+
 // Returns each use that would just empty one of the old meter's capped allowances. The new meter
 // saves those for last, so it would then have more to roll over.
 pub fn nudges(statements: Statements, today: Date, features: [Text]) -> List<Probe> {

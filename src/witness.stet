@@ -2,8 +2,8 @@
 // through copies of both real meters, so the bills in the answer are theirs and not a forecast.
 import time { Date }
 import ./event_log { Customer }
-import ./events { Event, Usage }
-import ./grants { Total, Units }
+import ./events { Event, Statement, Usage }
+import ./grants { Grant, Total, Units }
 import ./meters { Bills, Meters, Statements }
 import ./probes { Probe }
 
@@ -19,7 +19,8 @@ pub fn find(meters: Meters, customer: Customer) -> Witness? {
   if not statements.due().differ() {
     features = features_to_try(customer)
     day = try (probes.showing_day(statements, meters.today())
-      else rehearsal.nudge(statements, customer, features))
+      else rehearsal.nudge(statements, customer, features)
+      else rehearsal.nudge_next_month(customer, features))
     while rehearsal.today().year_month() < day.year_month() { _ = try rehearsal.end_month() }
     if not rehearsal.events.is_empty() { statements = rehearsal.meters.statements() }
     for probe in probes.revealing(statements, rehearsal.today(), features) {
@@ -40,21 +41,38 @@ fn Rehearsal.nudge(
   customer: Customer,
   features: [Text],
 ) -> Date? {
+  // No use can help unless the meters would part ways on its feature.
+  partings = probes.partings(statements, @today(), features)
+  telling: List<Text> = partings.map(parting => copy parting.feature)
+
   // A rollover cap can wipe the difference out, unless an allowance is brought below it first.
-  var nudges = probes.nudges(statements, @today(), features)
+  var nudges = probes.nudges(statements, @today(), telling)
 
   // A difference that arose under earlier terms may lie between grants that are now alike.
   if customer.entries.any(entry => alters_terms(entry.event)) {
-    nudges.append(probes.emptying_differences(statements, @today(), features))
+    nudges.append(probes.emptying_differences(statements, @today(), telling))
   }
 
-  for nudge in nudges {
+  // Any parting would do, but a use that just empties a grant is easier to follow.
+  for nudge in nudges + partings {
     day = probes.showing_day_after(statements, nudge) else continue
     @use(nudge, customer)
     return day
   }
 
   none
+}
+
+// Units that roll over move in both paying orders, so a difference in them gets a second try.
+fn Rehearsal.nudge_next_month(edit self, customer: Customer, features: [Text]) -> Date? {
+  _ = try @end_month()
+  statements = @meters.statements()
+  if rollover_in(statements.older) == rollover_in(statements.newer) { return none }
+  @nudge(statements, customer, features)
+}
+
+fn rollover_in(statement: Statement) -> Set<Grant> {
+  Set.of(statement.grants.filter(grant => grant.kind is :rollover))
 }
 
 fn alters_terms(event: Event) -> Bool {

@@ -17,8 +17,10 @@ fn fed(events: [Event]) -> Meters {
 }
 
 // The further lines, and then each meter's excess on the last bill.
-fn found_for(texts: [Str]) -> List<Text> {
-  difference = outcome_of(events_in(texts)).difference else return ["no difference"]
+fn found_for(texts: [Str]) -> List<Text> { found_in(events_in(texts)) }
+
+fn found_in(events: [Event]) -> List<Text> {
+  difference = outcome_of(events).difference else return ["no difference"]
   witness = difference.witness else return ["not found"]
   witness.events.map(event => lines.format("a", event))
     + ["old {witness.bills.older.excess}, new {witness.bills.newer.excess}"]
@@ -193,6 +195,18 @@ test "a difference shows if only one meter is brought below another allowance's 
   witness = outcome_of(events).difference?.witness
   expect witness is some(found)
     and outcome_of(events + found.events).months.last()?.bills == found.bills
+}
+
+test "with caps that keep every unit, it shows once they've rolled over" {
+  events = with_three_allowances([100, 50, 40], caps: [100, 50, 40], pack: 50, corrected: 10)
+  expect found_in(events) == [
+    "2027-01-31 month-end",
+    "2027-02-01 use a probe-1 100 of api",
+    "2027-02-28 month-end",
+    "2027-03-01 use a probe-2 380 of api",
+    "2027-03-31 month-end",
+    "old 100, new 0",
+  ]
 }
 
 test "each difference gets further lines, which as a log give the bills that were reported" (
