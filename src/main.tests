@@ -705,3 +705,118 @@ test "a refunded pack can't be extended" with scenarios {
   stderr = "allowance: line 3: \"bonus\" has already been refunded\n"
   expect run_on(log) == CommandResult { exit_code: 2, stderr }
 }
+
+test "a harmless first difference doesn't hide a later one" with scenarios {
+  log = [
+    "2027-01-01 pack a p1 100 until 2027-12-31",
+    "2027-01-01 pack a p2 100 until 2027-06-30",
+    "2027-01-02 use a u1 0 of api",
+    "2027-01-03 extend a p2 until 2027-12-31",
+    "2027-01-04 correct a u1 10",
+    "2027-01-05 trial a t 50 until 2027-01-20",
+    "2027-01-05 allowance a base 100",
+    "2027-01-06 use a u2 50 of api",
+  ]
+  stdout = """
+    a: the holdings first differ after line 5.
+        2027-01-04 correct a u1 10
+
+      grant  kind  pays for  last day    old  new
+      p1     pack  anything  2027-12-31   90  100  *
+      p2     pack  anything  2027-12-31  100   90  *
+
+      No further usage was found that would show this on a bill.
+
+      The holdings also differ after line 8, this customer's last:
+        grant  kind       pays for  last day    old  new
+        t      trial      anything  2027-01-20   50    0  *
+        base   allowance  anything  2027-01-31   50  100  *
+        p1     pack       anything  2027-12-31   90  100  *
+        p2     pack       anything  2027-12-31  100   90  *
+
+      This would show on a bill if the log went on from line 8 with:
+        2027-01-21 use a probe-1 290 of api
+        2027-01-31 month-end
+      The bill would then be, in excess units:
+        month    old  new
+        2027-01   50    0
+
+      No bill in the log differs.
+
+    The meters differ on 1 of 1 customer.
+
+    """
+  expect run_on(log) == CommandResult { exit_code: 1, stdout }
+  expect run_on(log, "--all").stdout.starts_with(stdout.cut_text("  No bill in the log").0)
+}
+
+test "the second search may start from a month end" with scenarios {
+  log = [
+    "2027-01-01 pack a p1 100 until 2027-02-20",
+    "2027-01-01 pack a p2 100 until 2027-02-10",
+    "2027-01-02 use a u1 0 of api",
+    "2027-01-03 extend a p2 until 2027-02-20",
+    "2027-01-04 correct a u1 10",
+    "2027-01-10 extend a p1 until 2027-02-25",
+    "2027-01-31 month-end",
+    "2027-02-03 use b u1 5 of api",
+  ]
+  stdout = """
+    a: the holdings first differ after line 5.
+        2027-01-04 correct a u1 10
+
+      grant  kind  pays for  last day    old  new
+      p1     pack  anything  2027-02-20   90  100  *
+      p2     pack  anything  2027-02-20  100   90  *
+
+      No further usage was found that would show this on a bill.
+
+      The holdings also differ after line 7, this customer's last:
+        grant  kind  pays for  last day    old  new
+        p2     pack  anything  2027-02-20  100   90  *
+        p1     pack  anything  2027-02-25   90  100  *
+
+      This would show on a bill if the log went on from line 7 with:
+        2027-02-21 use a probe-1 100 of api
+        2027-02-28 month-end
+      The bill would then be, in excess units:
+        month    old  new
+        2027-02   10    0
+
+      No bill in the log differs.
+
+    The meters differ on 1 of 2 customers.
+
+    """
+  expect run_on(log) == CommandResult { exit_code: 1, stdout }
+}
+
+test "nothing is added if the last line's difference is harmless too, or gone" with scenarios {
+  log = [
+    "2027-01-01 pack a p1 100 until 2027-12-31",
+    "2027-01-01 pack a p2 100 until 2027-06-30",
+    "2027-01-02 use a u1 0 of api",
+    "2027-01-03 extend a p2 until 2027-12-31",
+    "2027-01-04 correct a u1 10",
+  ]
+  later = each(
+    ["2027-01-05 use a u2 20 of api", "2027-01-31 month-end"],
+    ["2027-01-05 refund a p1", "2027-01-06 refund a p2"],
+  )
+  stdout = """
+    a: the holdings first differ after line 5.
+        2027-01-04 correct a u1 10
+
+      grant  kind  pays for  last day    old  new
+      p1     pack  anything  2027-12-31   90  100  *
+      p2     pack  anything  2027-12-31  100   90  *
+
+      No further usage was found that would show this on a bill.
+
+      No bill in the log differs.
+
+    The meters differ on 1 of 1 customer.
+
+    """
+  expect run_on([log.join("\n"), later.join("\n")]) == CommandResult { exit_code: 1, stdout }
+}
