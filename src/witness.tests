@@ -4,6 +4,7 @@ import ./helpers { Step, altered_events, customer_with, date, events_from, event
 import ./lines
 import ./meters { Statements }
 import ./old_meter { OldMeter }
+import ./report
 import ./shadow { Outcome }
 
 fn outcome_of(events: [Event]) -> Outcome {
@@ -312,6 +313,41 @@ test "with allowances of any units and caps, nor could any in the next month" (s
     expect_no_use_shows(meters, ["api"])
     _ = meters.apply(Event { day: date("2027-01-31"), action: :end_month })
     expect_no_use_shows(meters, ["api"])
+  }
+}
+
+// The lines that a report's suggestion keeps and adds, and its row of bills.
+fn suggested_in(text: Str, events: [Event]) -> (List<Event>, List<Str>)? {
+  rows = text.lines()
+  from = try rows.find_where(row => row.ends_with("with:") or row.ends_with("followed by:"))
+  until = try rows.find_where(row => row.contains("The bill would then be"))
+  line_number = try rows[from].words().filter_map(word => word.to_int()).first()
+  (events[..line_number] + events_in(rows[from + 1..until]), rows[until + 2].words().list())
+}
+
+fn expect_honest_report(events: [Event], shows_all: Bool) {
+  outcome = outcome_of(events)
+  text = report.write(Map.of_pairs([("a", outcome)]), shows_all)
+  if suggested_in(text, events) is some((continued, row)) {
+    billed = outcome_of(continued).months.last() else panic("a suggestion ends a month")
+    expect billed.bills.differ() and row[0] == "{billed.month}"
+    expect row[1] == "{billed.bills.older.excess}" and row.has("{billed.bills.newer.excess}")
+  } else if outcome.closing.holdings_differ() {
+    expect_no_use_shows(fed(events), ["api", "export", "search", "other"])
+  }
+}
+
+test "after a harmless difference, a report suggests true usage if the log's end has any" (
+  seed: u64,
+) {
+  var rng = random.new(seed)
+  for _ in 0..30 {
+    start = altered_events(edit rng, ["2027-02-28"])
+    if not gives_up_on(start) { continue }
+    later = events_from([Step.wait_ten_days] + many_steps(u64(rng.below(1_000_000)))[..8])
+    for size in 0..=later.size {
+      expect_honest_report(start + later[..size], shows_all: rng.below(2) == 0)
+    }
   }
 }
 
