@@ -10,10 +10,10 @@ None.
 4. Each unit that I use is paid for once, by one eligible grant or on one bill.
 5. After every correction, in both meters, I hold and owe exactly what I would have if the right
    number had been recorded, however long my history or the batch.
-6. The difference that's reported is the first one, and the further usage that's reported really
-   does give two different bills.
+6. The difference that's reported first is the first one. Any usage that's suggested, put after the
+   line that the report names, gives just the two different bills shown.
 7. A month end never costs me units that my rollover cap lets me keep.
-8. The search never changes the log's own holdings or bills.
+8. Searching never changes my log's own holdings or bills, the first difference, or the exit code.
 9. The meters are said to agree only if the holdings never differ, and no bill does, billed or due.
 10. The meters are never said to agree unless at least one customer was compared.
 11. Each unit of a pack that I bought is used, expired, remaining or refunded, and only one of these.
@@ -70,9 +70,12 @@ None.
 - Holdings that differ are a difference, even where no bill could show it.
 - What was left in an expired grant isn't a holding. If a correction makes the meters differ only in
   that, the difference is reported at the line that extends the grant, if there is one.
-- The search starts just after the first difference, and plays none of the log's later events. It
-  adds only uses and month ends, under the terms in force at that line. A use may be of any feature
-  that the customer's lines name, even later ones, or of `other`, which stands for a feature that
-  none of them names.
+- A search starts just after its line, and plays none of the log's later events. It adds only uses
+  and month ends, under the terms in force at that line. A use may be of any feature that the
+  customer's lines name, even later ones, or of `other`, which stands for a feature that none of them
+  names.
+- Any usage that gives two different bills will do, even if it makes a new difference on the way.
+- The second search is reported even if it takes only a month end for the bills to differ. Lines
+  between the first difference and the customer's last aren't searched.
 - If a difference can't show until a distant expiry, the suggested lines have every month end till then.
 - The report's "anything" stands for a grant with no `for`. In a log, `for anything` names one feature.

@@ -9,6 +9,8 @@ to two meters:
 For each customer, it reports the first line after which the two hold different units. Such a
 difference is usually hidden, since nobody has been charged yet. So it then finds further usage that
 would show it on a bill, and prints that as lines that you can put in place of the rest of the log.
+If it finds none, and the holdings differ after a later line that's the customer's last, it searches
+from there too, and adds those holdings if it finds usage. That line may be a month end.
 
 ## Before you switch
 A billing team should expect these, which are all intended:

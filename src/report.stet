@@ -35,6 +35,13 @@ fn section(customer: Str, outcome: Outcome, shows_all: Bool) -> Text {
     paragraphs.push("{customer}: the holdings never differ.\n")
   }
 
+  if outcome.closing_witness is some(witness) {
+    line_number = outcome.last_entry.line_number
+    heading = "The holdings also differ after line {line_number}, this customer's last:\n"
+    paragraphs.push(indented(heading + indented(holdings_table(outcome.closing))))
+    paragraphs.push(indented(describe_witness(customer, line_number, witness)))
+  }
+
   paragraphs.push(indented(describe_bills(outcome, shows_all)))
   if shows_all { paragraphs.push(indented(describe_closing(outcome))) }
   paragraphs.join("\n")

@@ -10,6 +10,7 @@ pub data Outcome {
   months: List<BilledMonth>,
   last_entry: Entry,
   closing: Statements,
+  closing_witness: Witness?,  // It's only sought if none was found for the first difference.
 }
 
 // The first entry after which the holdings differed, and what they were then.
@@ -47,7 +48,14 @@ pub fn run(customer: Customer) -> Outcome {
     }
   }
 
-  Outcome { difference, months, last_entry, closing: meters.statements() }
+  // A harmless first difference mustn't hide a later one.
+  closing = meters.statements()
+  searches_again = difference is some(first)
+    and first.witness is none
+    and first.entry.line_number < last_entry.line_number
+    and closing.holdings_differ()
+  closing_witness = if searches_again { witness.find(meters, customer) } else { none }
+  Outcome { difference, months, last_entry, closing, closing_witness }
 }
 
 // A correction can make the bills differ though the holdings never did, so both are asked.

@@ -99,13 +99,15 @@ def check(title, lines, alters_grants=False):
     print(f"{title}: {len(lines)} lines in {time.monotonic() - started:.1f} s")
 
     sections = [text for text in re.split(r"\n(?=\S)", report) if "first differ" in text]
+    searched_again = [text for text in sections if "also differ" in text]
     for section in [text for text in sections if "No further usage was found" in text]:
-        assert alters_grants and holds_alike(section), section
+        assert alters_grants and holds_alike(section.partition("No further usage")[0]), section
         sections.remove(section)
 
     assert sections
-    for section in sections[:: max(1, len(sections) // 10)]:
-        customer, line_number = re.match(r"(\S+): .* line (\d+)", section).groups()
+    for section in sections[:: max(1, len(sections) // 10)] + searched_again:
+        customer = section.partition(":")[0]
+        line_number = re.findall(r"differ after line (\d+)", section)[-1]
         further, bill = re.search(r"(?:with|by):\n(.*)\n  The bill would.*?new\n([^\n]*)", section, re.S).groups()
         own = [line for line in lines[: int(line_number)] if line.split()[2:3] in ([], [customer])]
         bills = run(own + further.splitlines()).partition("The log's bills that differ")[2]
