@@ -820,3 +820,42 @@ test "nothing is added if the last line's difference is harmless too, or gone" w
     """
   expect run_on([log.join("\n"), later.join("\n")]) == CommandResult { exit_code: 1, stdout }
 }
+
+test "a grant can't be for anything" with scenarios {
+  line = each(
+    "2027-01-01 trial a t 50 until 2027-01-20 for anything",
+    "2027-01-01 allowance a more 100 rollover 20 for api,anything",
+  )
+  stderr = "allowance: line 2: \"anything\" can't be listed as a feature, "
+    + "so leave \"for\" out if the grant pays for any\n"
+  expect run_on(["2027-01-01 allowance a base 100", line, "2027-01-02 use a u 30 of api"])
+    == CommandResult { exit_code: 2, stderr }
+}
+
+test "it can be for Anything, and a use can be of anything" with scenarios {
+  log = [
+    "2027-01-01 allowance a base 100",
+    "2027-01-01 trial a t 50 until 2027-01-20 for Anything",
+    "2027-01-02 use a u 30 of anything",
+  ]
+  stdout = """
+    a: the holdings never differ.
+
+      The log's bills, in excess units:
+        month           old  new
+        not billed yet    0    0
+
+      After line 3, this customer's last:
+        grant  kind       pays for  last day    old  new
+        t      trial      Anything  2027-01-20   50   50
+        base   allowance  anything  2027-01-31   70   70
+
+        meter  granted  used  expired  remaining
+        old        150    30        0        120
+        new        150    30        0        120
+
+    The meters agree on 1 customer.
+
+    """
+  expect run_on(log, "--all") == CommandResult { stdout }
+}
