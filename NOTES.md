@@ -78,4 +78,5 @@ None.
 - The second search is reported even if it takes only a month end for the bills to differ. Lines
   between the first difference and the customer's last aren't searched.
 - If a difference can't show until a distant expiry, the suggested lines have every month end till then.
-- The report's "anything" stands for a grant with no `for`. In a log, `for anything` names one feature.
+- The report's "anything" stands for a grant with no `for`. `Anything` is an ordinary feature, and a
+  use may be `of anything`, which only such a grant pays for.

@@ -72,7 +72,8 @@ it, and exits with 2 without that.
 - Some line has to name a customer. A log with none is refused, with exit code 2.
 - An allowance is given at once, and again each month. At a month end, up to CAP of its unused
   units roll over for one more month.
-- A grant pays through its `until` day, and for any feature unless it says `for`.
+- A grant pays through its `until` day, and for any feature unless it says `for`. A `for` list that
+  includes `anything` is a bad line: leave `for` out.
 - `correct` gives the units that the named use should have had. Everything since is paid for again,
   and a change to a month that's been billed is an adjustment on the next bill.
 - `change` gives an allowance new UNITS from next month on. If that's more than it has given this

@@ -8,6 +8,9 @@ pub data Line { customer: Text?, event: Event }
 
 pub data BadLine { reason: Text }
 
+// What the report says that a grant with no "for" pays for, so it can't also name one feature.
+pub const every_feature = "anything"
+
 type Words { words: List<Str>, at: Size = 0 }
 
 fn Words.next(edit self, expected: Str) -> Text {
@@ -55,6 +58,11 @@ fn Words.features(edit self) -> List<Text> {
   word = @next(expected)
   var features: List<Text> = word.split(',').map(feature => "{feature}").sorted()
   if features.has("") { fail unexpected(expected, word) }
+  if features.has(every_feature) {
+    refusal = "\"{every_feature}\" can't be listed as a feature"
+    fail BadLine { reason: "{refusal}, so leave \"for\" out if the grant pays for any" }
+  }
+
   features.dedup()
   features
 }

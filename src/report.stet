@@ -85,7 +85,12 @@ fn holdings_table(statements: Statements) -> Text {
   for row in left.entry_list().sorted_by(row => row.key.last_day) {
     grant = row.key
     (older, newer) = row.value
-    features = if grant.features.is_empty() { "anything" } else { grant.features.join(",") }
+    features = if grant.features.is_empty() {
+      lines.every_feature
+    } else {
+      grant.features.join(",")
+    }
+
     var cells: List<Text> = [grant.name, grant.kind.name, features, "{grant.last_day}"]
     cells.append(["{older}", "{newer}"])
     if older != newer { cells.push("*") }
