@@ -1,10 +1,12 @@
 import glue
+import random
 import ./account { Account }
 import ./event_log { EventLog }
 import ./events { Bill, Event, Statement }
 import ./helpers { Step, customer_with, events_from, events_in, many_steps }
 import ./meters { OldMeterFailed }
 import ./old_meter { OldAccount, OldMeter }
+import ./report
 
 fn outcome_of(texts: [Str]) -> Outcome {
   run(customer_with(events_in(texts)) else panic("the test has a customer"))
@@ -118,6 +120,59 @@ test "a search that runs on for years leaves them alone too" {
   for number in 0..40 { texts.push("2027-01-03 use a u{number} 1 of search") }
   texts.append(["2027-01-31 month-end", "2027-02-01 correct a u39 2", "2027-02-28 month-end"])
   expect_untouched_by_search(events_in(texts.map(text => text[..])))
+}
+
+// Now and then, months go by with no line for the customer, who may then revive or correct
+// anything.
+fn with_quiet_months(seed: u64, has_allowances: Bool) -> List<Event> {
+  var rng = random.new(seed), steps: List<Step> = [:use(3, :api)]
+  for step in many_steps(seed)[..rng.below(60)] {
+    if has_allowances or step is not :subscribe(_, _, _) { steps.push(step) }
+    if rng.below(6) == 0 { steps.append(List.filled(rng.below(15), Step.end_month)) }
+  }
+
+  events_from(steps)
+}
+
+test "quiet months are reported just as if both meters had ended each of them" (seed: u64) {
+  events = with_quiet_months(seed, has_allowances: each(true, false))
+  var meters = Meters.open(events[0].day), months = List<BilledMonth>(), differing = List<Size>()
+  for at, event in events {
+    if meters.apply(event) is some(bills) {
+      months.push(BilledMonth { month: event.day.year_month(), bills })
+    }
+
+    if meters.statements().holdings_differ() { differing.push(at + 1) }
+  }
+
+  outcome = run(customer_with(events) else panic("the test has a customer"))
+  expect outcome.difference?.entry.line_number == differing.min()
+  expect outcome.last_entry.line_number == events.size and outcome.closing == meters.statements()
+
+  shows_all = each(true, false)
+  expect report.write(Map.of_pairs([("a", outcome)]), shows_all)
+    == report.write(Map.of_pairs([("a", Outcome { ..outcome, months })]), shows_all)
+}
+
+// Entries and bills take the memory, and calls to Python the time.
+test "a customer's cost grows with their own lines and their months with an allowance alone" (
+  seed: u64,
+) {
+  events = with_quiet_months(seed, has_allowances: each(true, false))
+  var allowances = Set<Text>(), allowed = 0
+  for event in events {
+    if event.action is :subscribe(terms) { _ = allowances.add(terms.name) }
+    if event.action is :cancel(name) { _ = allowances.swap_remove(name) }
+    allowed += if event.action is not :end_month { 3 } else { min(allowances.size, 1) }
+  }
+
+  customer = customer_with(events) else panic("the test has a customer")
+  outcome = run(customer)
+  expect customer.entries.size <= allowed and outcome.months.size <= allowed
+
+  // Each of the two searches may end one month in vain.
+  suggested = (outcome.difference?.witness else outcome.closing_witness)?.events.size else 0
+  expect OldMeter.apply.calls.size <= allowed + suggested + 2
 }
 
 test "an old meter whose books don't add up isn't believed" {
