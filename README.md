@@ -150,10 +150,13 @@ src/rules.stet has their exact terms.
   holds and owes just what they would have if the right number had been recorded.
 - A bill has the month's own excess, and an adjustment that makes the bills so far add up to the
   excess so far. The refunds on the bills, issued and due, add up to those of the corrected history.
+  A month end leaves nothing due.
 
 And in comparing the meters:
 - A customer counts as agreeing just when no difference in holdings was noted, the two bills are
-  equal at each of their month ends, and the same is due at the end of the log.
+  equal at each month end that the meters were fed, and the same is due at the end of the log.
+- A customer's month end is only left out if it directly follows another, a later one takes its
+  place, and the log has no open allowance for them. That this changes no report is only tested.
 - A difference in holdings that's noted is real. That every one gets noted is only tested.
 - There's no report or verdict unless at least one customer has been compared. That all of them are
   compared, and count towards the verdict, is only tested.
@@ -183,8 +186,10 @@ The proofs leave these out:
 - That a copy of the Python meter shares nothing with it, so the search can't change the log's bills.
 - Reading the log, and that both meters can run every log that's accepted. It's the log that refuses
   a grant of the wrong kind, or one that's been canceled or refunded, and an extension that adds no day.
-- That both meters are fed each line, that the statements and bills compared are each meter's own,
-  and that the first difference is the one noted.
+- That both meters are fed each of a customer's lines, that the statements and bills compared are each
+  meter's own, and that the first difference is the one noted.
+- That skipping quiet months, which have no line and no allowance, gives the same report as ending
+  each in both meters. That they cost next to nothing, and nor do distant last days (test/waits.py).
 - Writing the report, and the exit code, even if the old meter's process dies.
 - That the search finds usage, and misses only what's listed above. Where it finds none in the tests'
   random logs, they try every use that the day allows. What it finds isn't always the least that would do.

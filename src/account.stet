@@ -53,6 +53,9 @@ pub fn Account.apply(edit self, event: Event) -> Bill? {
   // A bill is what the last statement said was due.
   claim if result is some(bill) { bill == (old self).due() }
 
+  // A month end leaves nothing due, so a month with no other event bills nothing.
+  claim if result is not none { @due() == Bill { excess: 0, adjustment: 0, refunded: 0 } }
+
   bill = if event.action is :end_month { some(@due()) } else { none }
   if event.action is :use(usage) { @positions[usage.name] = @journal.history.size }
   @journal.record(event)

@@ -7,7 +7,8 @@ import ./lines { BadLine }
 pub data Entry { line_number: Size, event: Event }
 
 pub type Customer {
-  pub readonly entries: List<Entry> = [],  // With every month end since the first of them.
+  // With the month ends since the first of them, except for those of quiet months.
+  pub readonly entries: List<Entry> = [],
   pub readonly use_names: Set<Text> = Set(),
   grants: Map<Text, Standing> = Map(),
   last_days: Map<Text, Date> = Map(),  // Those of the trials and packs, as extended so far.
@@ -35,8 +36,27 @@ pub fn EventLog.add_line(edit self, bytes: [u8]) {
     customer.check_names(entry.event)
     customer.entries.push(entry)
   } else {
-    for _, edit customer in @customers { customer.entries.push(entry) }
+    for _, edit customer in @customers { customer.end_month(entry) }
   }
+}
+
+// A month is quiet if the customer has no line in it, and no allowance. It bills nothing, and what
+// expires in it has also expired by any later line. So of a run of them, only the latest is kept.
+fn Customer.end_month(edit self, entry: Entry) {
+  // No line of the customer's is lost, nor the month end that bills one or renews an allowance.
+  claim @entries == old @entries + [entry]
+    or (old @entries is [.., before, dropped]
+      and @entries == (old @entries)[..@entries.size - 1] + [entry]
+      and before.event.action is :end_month
+      and dropped.event.action is :end_month
+      and every _, standing in @grants { standing != :open(:allowance) })
+
+  was_quiet = @entries is [.., before, last]
+    and before.event.action is :end_month
+    and last.event.action is :end_month
+    and not @grants.any((_, standing) => standing is :open(:allowance))
+  if was_quiet { _ = @entries.pop() }
+  @entries.push(entry)
 }
 
 // Returns the earliest day that the next event may have.

@@ -26,6 +26,24 @@ test "each customer gets their own lines, and the month ends after the first of 
   expect numbers == ["ann [2, 3, 5]", "bob [4, 5]"]
 }
 
+test "of a run of months with no line and no allowance, a customer keeps the last one's end" {
+  log = read([
+    "2027-01-05 trial ann t 1 until 2027-03-15",
+    "2027-01-05 allowance bob base 1",
+    "2027-01-05 allowance cy base 1",
+    "2027-01-06 cancel cy base",
+    "2027-01-31 month-end",
+    "2027-02-28 month-end",
+    "2027-03-31 month-end",
+    "2027-04-30 month-end",
+  ])
+  numbers = log.customers.map((name, customer) => {
+    "{name} {customer.entries.map(entry => entry.line_number)}"
+  })
+
+  expect numbers == ["ann [1, 5, 8]", "bob [2, 5, 6, 7, 8]", "cy [3, 4, 5, 8]"]
+}
+
 test "days never go back, and each month is ended once, on its last day" {
   use = "2028-02-05 use a u 1 of f"
   end = "2028-02-29 month-end"
@@ -122,6 +140,24 @@ test "an extension's day is no earlier than its line's, and later than the last 
     == "\"more\" {reason}"
 }
 
+// Puts back the month ends that are left out between two others.
+fn with_quiet_month_ends(entries: [Entry]) -> List<Event> {
+  var events = List<Event>()
+  for entry in entries {
+    while events.last() is some(last)
+        and last.action is :end_month
+        and entry.event.action is :end_month {
+      next = last.day.year_month().plus_months(1) else panic("tests stay near 2027")
+      if next.last_day() >= entry.event.day { break }
+      events.push(Event { day: next.last_day(), action: :end_month })
+    }
+
+    events.push(entry.event)
+  }
+
+  events
+}
+
 // Each of the ways in which Unicode ends a line.
 table Ending          | text: Str  | is_read: Bool {
   lf                  | "\n"       | true
@@ -150,7 +186,7 @@ test "however a line ends, the next event is read or the log is refused" (
   }
 
   if ending.is_read {
-    expect read(text.lines()).customers["acme"].entries.map(entry => entry.event) == events
+    expect with_quiet_month_ends(read(text.lines()).customers["acme"].entries) == events
   } else {
     expect read(text.lines()) fails BadLine { .. }
   }

@@ -104,7 +104,8 @@ fn holdings_table(statements: Statements) -> Text {
 fn emptied(grant: Grant) -> Grant { Grant { ..grant, left: 0 } }
 
 fn describe_bills(outcome: Outcome, shows_all: Bool) -> Text {
-  var labeled: List<(Text, Bills)> = outcome.months.map(billed => ("{billed.month}", billed.bills))
+  months = if shows_all { outcome.every_month() } else { outcome.months }
+  var labeled: List<(Text, Bills)> = months.map(billed => ("{billed.month}", billed.bills))
   labeled.push(("not billed yet", outcome.closing.due()))
   if not shows_all { labeled.retain(((_, bills)) => bills.differ()) }
   if labeled.is_empty() { return "No bill in the log differs.\n" }

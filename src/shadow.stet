@@ -2,12 +2,13 @@
 import tasks
 import time { YearMonth }
 import ./event_log { Customer, Entry }
+import ./events { Bill }
 import ./meters { Bills, Meters, Statements }
 import ./witness { Witness }
 
 pub data Outcome {
   difference: Difference?,
-  months: List<BilledMonth>,
+  months: List<BilledMonth>,  // Any that's missing between two of them was quiet.
   last_entry: Entry,
   closing: Statements,
   closing_witness: Witness?,  // It's only sought if none was found for the first difference.
@@ -24,7 +25,7 @@ pub type Difference {
 pub data BilledMonth { month: YearMonth, bills: Bills }
 
 pub fn run(customer: Customer) -> Outcome {
-  // The verdict is given the bills of every month that the log ends.
+  // The verdict is given the bills of every month end among the customer's entries.
   claim if succeeds {
     result.months.map(billed => billed.month)
       == customer.entries
@@ -56,6 +57,16 @@ pub fn run(customer: Customer) -> Outcome {
     and closing.holdings_differ()
   closing_witness = if searches_again { witness.find(meters, customer) } else { none }
   Outcome { difference, months, last_entry, closing, closing_witness }
+}
+
+// With the quiet months too, which bill nothing in either meter.
+pub fn Outcome.every_month(self) -> List<BilledMonth> {
+  (some(first), some(last)) = (@months.first(), @months.last()) else return []
+  billed = Map.of(@months, each => (each.month, each.bills))
+  nothing = Bill { excess: 0, adjustment: 0 }
+  first.month.through(last.month).map(month => {
+    BilledMonth { month, bills: billed.get(month) else Bills { older: nothing, newer: nothing } }
+  })
 }
 
 // A correction can make the bills differ though the holdings never did, so both are asked.
