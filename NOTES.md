@@ -1,7 +1,10 @@
 # Notes
 
 ## Open questions
-None.
+- Should the search also look for a new difference in a later month, when the one that's reported is
+  harmless and doesn't roll over? It doesn't now. Any customer whose allowance rolls over can be made to
+  differ within two months, even one on whom the meters agree, so that usage wouldn't show the reported
+  difference. README.md lists it under what the search can miss.
 
 ## Rules that must always hold
 1. No unit is lost or invented: units granted always equal units used, expired and remaining.
@@ -44,6 +47,7 @@ None.
   even if it had run out, or is canceled. Its latest cap decides whether it can roll over.
 - An allowance that's changed to 0 units isn't canceled, and can be raised again.
 - A trial can be canceled, and a pack refunded, even if it's used up or expired, but only once.
+- Refunding an expired pack gives back nothing, unless it's extended first.
 - An extended trial or pack keeps its name, its features and its age in both meters' paying orders,
   even if it had ended. It can be extended again, canceled or refunded.
 - Extending a grant whose last day has passed gives back what was left in it then, however long ago
@@ -58,6 +62,8 @@ None.
 - A customer's grants need distinct names, and so do their uses. A name is one word.
 - Names are compared exactly, so `Search` isn't `search`. Outside a comment, a no-break, zero-width or
   other space that isn't ASCII makes a bad line.
+- A name that's slightly wrong is a new customer or feature, with no warning. That goes for one with a
+  soft hyphen or a joiner in it, and for a last line that's cut short, since it needs no line break.
 - Units are whole numbers from 0 to 2^63 - 1. Years run from 1 to 9999, and December 9999 can't be
   ended, so a difference that could only show on its bill isn't found.
 - Lines end in LF or CR LF. A comment with any other line break inside it is a bad line.
@@ -67,6 +73,7 @@ None.
 - Holdings are the units left in each grant. A correction can make bills differ while the holdings
   never do, and that counts as a difference too, even if the month hasn't been billed yet, or only
   the units refunded differ.
+- What's due is compared only at month ends and at the log's end.
 - Holdings that differ are a difference, even where no bill could show it.
 - What was left in an expired grant isn't a holding. If a correction makes the meters differ only in
   that, the difference is reported at the line that extends the grant, if there is one.

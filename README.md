@@ -100,11 +100,12 @@ over, it tries the next month in the same way. So "No further usage was found" s
 - **December 9999,** which can't be ended, and so has no bill.
 
 ## How long it takes
-A million lines take up to about a minute, but three things can make a log slower.
+A million lines take up to about a minute, but the things below can make a log slower. The times are
+from four-core machines, and a slow or busy one can take twice as long, or more.
 
 Each correction replays its customer's lines since the use, and the holdings are compared after each
 one. So a batch's time grows with its uses times its corrections. These are for one customer's month,
-with the corrections spread evenly over it, on a four-core machine:
+with the corrections spread evenly over it:
 
 | Uses | Corrections | Time | With no corrections |
 |-|-|-|-|
@@ -120,7 +121,21 @@ Each line also costs more the more grants its customer holds. Giving one custome
 up to about 15 seconds.
 
 An extension looks back through its customer's later trials and packs. If one customer has used up
-3,000 packs, extending them all takes 1.5 seconds, and for 10,000 it takes 16.
+3,000 packs, extending them all takes 1.5 seconds, and for 10,000 it takes 16. These costs multiply,
+since a correction replays extensions too. Correct the last 100 uses of those 3,000 packs after
+extending them, and the 9,100 lines take up to a minute and a half.
+
+Each customer who differs takes a search, which costs about a line for each line that it suggests,
+with every month end until the difference shows. If all of 333,333 customers differ in packs that last
+a year or two, the million lines take about four minutes and 2.8 GB. With five-year packs, 90,000 lines
+take up to a minute. One difference that only shows in 9999 takes about 3 seconds. A search that finds
+nothing is quick, however long the grants last, but it does copy its customer's history.
+
+A month end costs about a line for each customer who has an allowance, so five years with 300 new ones
+a month take about 25 seconds, for 36,000 lines. It costs next to nothing for a customer who has no
+allowance and no line that month. Five years with 3,000 short trials a month take 21 seconds and 420 MB,
+against 18 seconds and 400 MB in a single month. `--all` prints each customer's every month, which
+makes that 27 seconds and 720 MB.
 
 ## What's proved
 These hold in the new meter at every line, including those that a correction replays.
@@ -155,8 +170,8 @@ src/rules.stet has their exact terms.
 And in comparing the meters:
 - A customer counts as agreeing just when no difference in holdings was noted, the two bills are
   equal at each month end that the meters were fed, and the same is due at the end of the log.
-- A customer's month end is only left out if it directly follows another, a later one takes its
-  place, and the log has no open allowance for them. That this changes no report is only tested.
+- Adding a month end to a customer's lines drops at most the month end before it, and only if they had
+  no line in that month and no allowance is on record. Keeping that record is only tested.
 - A difference in holdings that's noted is real. That every one gets noted is only tested.
 - There's no report or verdict unless at least one customer has been compared. That all of them are
   compared, and count towards the verdict, is only tested.
@@ -188,8 +203,10 @@ The proofs leave these out:
   a grant of the wrong kind, or one that's been canceled or refunded, and an extension that adds no day.
 - That both meters are fed each of a customer's lines, that the statements and bills compared are each
   meter's own, and that the first difference is the one noted.
-- That skipping quiet months, which have no line and no allowance, gives the same report as ending
-  each in both meters. That they cost next to nothing, and nor do distant last days (test/waits.py).
+- That skipping a customer's quiet months, which have no line and no allowance, gives the same report
+  as ending each in both meters.
+- That neither quiet months nor packs that never end hold a run up (test/waits.py).
 - Writing the report, and the exit code, even if the old meter's process dies.
-- That the search finds usage, and misses only what's listed above. Where it finds none in the tests'
-  random logs, they try every use that the day allows. What it finds isn't always the least that would do.
+- That the search finds usage, from the first difference or the last line, and misses only what's
+  listed above. Where it finds none in the tests' small random logs, they try every use that the day
+  allows. What it finds isn't always the least that would do.
