@@ -27,6 +27,25 @@ A billing team should expect these, which are all intended:
   given the allowance. It has to be logged before the previous month's end to apply to that month.
 - **Holdings that differ are a difference, even where no bill could show it.** The exit code is 1,
   and the report says that no further usage was found.
+- **A mistyped customer or feature is a new one, with no warning,** and the meters may then agree where
+  they would have differed. Names are compared exactly, so `Search` isn't `search`. A soft hyphen or a
+  joiner inside a name makes a new one too, and so does a last line that's cut short.
+- **What's left in an expired grant isn't compared unless the grant is extended.** If a correction makes
+  the meters differ only in that, they agree until a line extends the grant.
+- **What's due is compared only at month ends and at the log's end.** If one correction makes it differ
+  and another undoes that in the same month, it isn't reported.
+- **Refunding an expired pack gives back nothing, unless the pack is extended first.**
+
+### Which grant pays first when several expire on the same day
+The new meter goes down this list until it can tell two grants apart:
+1. An allowance that can roll over pays last. Its latest cap decides whether it can.
+2. A grant for fewer features pays before one for more, and a grant for any feature pays after those.
+3. Allowances pay first, then rollover, then trials, then packs.
+4. The older grant pays first.
+
+The old meter goes by the last two alone, whenever the grants expire. In both meters, a grant's age
+comes from the line that first gave it, and rollover is as old as its allowance. A grant keeps its age
+when it's changed, canceled or extended, even if it had run out or expired.
 
 ## Running it
 It takes Python 3.11 or later to build.
@@ -72,8 +91,8 @@ it, and exits with 2 without that.
 - Some line has to name a customer. A log with none is refused, with exit code 2.
 - An allowance is given at once, and again each month. At a month end, up to CAP of its unused
   units roll over for one more month.
-- A grant pays through its `until` day, and for any feature unless it says `for`. A `for` list that
-  includes `anything` is a bad line: leave `for` out.
+- A grant pays through its `until` day, and for any feature unless it says `for`. The report says that
+  such a grant pays for "anything", but a `for` list that includes `anything` is a bad line: leave `for` out.
 - `correct` gives the units that the named use should have had. Everything since is paid for again,
   and a change to a month that's been billed is an adjustment on the next bill.
 - `change` gives an allowance new UNITS from next month on. If that's more than it has given this
