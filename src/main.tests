@@ -859,3 +859,313 @@ test "it can be for Anything, and a use can be of anything" with scenarios {
     """
   expect run_on(log, "--all") == CommandResult { stdout }
 }
+
+test "customers come in the order in which their holdings parted, and then those whose bills differ"
+    with scenarios {
+  log = [
+    "2027-01-01 use calm u 3 of api",
+    "2027-01-01 allowance billed base 10",
+    "2027-01-01 trial billed t 10 until 2027-01-20",
+    "2027-01-01 allowance late base 10",
+    "2027-01-01 trial late t 5 until 2027-01-15",
+    "2027-01-01 allowance early base 20",
+    "2027-01-01 pack early p 8 until 2027-01-10",
+    "2027-01-02 use billed one 0 of api",
+    "2027-01-03 use early u 6 of api",
+    "2027-01-04 use late u 2 of api",
+    "2027-01-25 use billed two 10 of api",
+    "2027-01-26 correct billed one 7",
+  ]
+  stdout = """
+    early: the holdings first differ after line 9.
+        2027-01-03 use early u 6 of api
+
+      grant  kind       pays for  last day    old  new
+      p      pack       anything  2027-01-10    8    2  *
+      base   allowance  anything  2027-01-31   14   20  *
+
+      This would show on a bill if the log went on from line 9 with:
+        2027-01-11 use early probe-1 20 of api
+        2027-01-31 month-end
+      The bill would then be, in excess units:
+        month    old  new
+        2027-01    6    0
+
+      No bill in the log differs.
+
+    late: the holdings first differ after line 10.
+        2027-01-04 use late u 2 of api
+
+      grant  kind       pays for  last day    old  new
+      t      trial      anything  2027-01-15    5    3  *
+      base   allowance  anything  2027-01-31    8   10  *
+
+      This would show on a bill if the log went on from line 10 with:
+        2027-01-16 use late probe-1 10 of api
+        2027-01-31 month-end
+      The bill would then be, in excess units:
+        month    old  new
+        2027-01    2    0
+
+      No bill in the log differs.
+
+    billed: the holdings never differ.
+
+      The log's bills that differ, in excess units:
+        month           old  new
+        not billed yet    7    0
+
+    The meters differ on 3 of 4 customers.
+
+    """
+  expect run_on(log) == CommandResult { exit_code: 1, stdout }
+}
+
+test "the suggested usage empties a capped allowance first, and takes no name that the log has"
+    with scenarios {
+  log = [
+    "2027-01-01 allowance a base 100 rollover 30",
+    "2027-01-31 month-end",
+    "2027-02-10 use a probe-1 10 of api",
+  ]
+  stdout = """
+    a: the holdings first differ after line 3.
+        2027-02-10 use a probe-1 10 of api
+
+      grant  kind       pays for  last day    old  new
+      base   rollover   anything  2027-02-28   30   20  *
+      base   allowance  anything  2027-02-28   90  100  *
+
+      This would show on a bill if the log went on from line 3 with:
+        2027-02-10 use a probe-2 90 of api
+        2027-02-28 month-end
+        2027-03-01 use a probe-3 130 of api
+        2027-03-31 month-end
+      The bill would then be, in excess units:
+        month    old  new
+        2027-03   30    0
+
+      No bill in the log differs.
+
+    The meters differ on 1 of 1 customer.
+
+    """
+  expect run_on(log) == CommandResult { exit_code: 1, stdout }
+}
+
+test "the suggested usage empties a pack that an extension has made like another" with scenarios {
+  log = [
+    "2027-01-01 pack a first 10 until 2027-01-20",
+    "2027-01-01 pack a middle 5 until 2027-06-30",
+    "2027-01-01 pack a last 10 until 2027-01-10",
+    "2027-01-02 use a u 0 of api",
+    "2027-01-03 extend a last until 2027-01-20",
+    "2027-01-04 correct a u 4",
+  ]
+  stdout = """
+    a: the holdings first differ after line 6.
+        2027-01-04 correct a u 4
+
+      grant   kind  pays for  last day    old  new
+      first   pack  anything  2027-01-20    6   10  *
+      last    pack  anything  2027-01-20   10    6  *
+      middle  pack  anything  2027-06-30    5    5
+
+      This would show on a bill if the log went on from line 6 with:
+        2027-01-04 use a probe-1 10 of api
+        2027-01-21 use a probe-2 5 of api
+        2027-01-31 month-end
+      The bill would then be, in excess units:
+        month    old  new
+        2027-01    4    0
+
+      No bill in the log differs.
+
+    The meters differ on 1 of 1 customer.
+
+    """
+  expect run_on(log) == CommandResult { exit_code: 1, stdout }
+}
+
+test "the suggested usage brings just one meter below an allowance's cap" with scenarios {
+  log = [
+    "2027-01-01 allowance a base 100 rollover 100",
+    "2027-01-01 allowance a team 50 rollover 50",
+    "2027-01-01 allowance a bonus 40 rollover 10",
+    "2027-01-01 pack a p 50 until 2027-01-31",
+    "2027-01-02 use a u 0 of api",
+    "2027-01-03 extend a p until 2027-02-28",
+    "2027-01-04 correct a u 10",
+  ]
+  stdout = """
+    a: the holdings first differ after line 7.
+        2027-01-04 correct a u 10
+
+      grant  kind       pays for  last day    old  new
+      base   allowance  anything  2027-01-31   90  100  *
+      team   allowance  anything  2027-01-31   50   50
+      bonus  allowance  anything  2027-01-31   40   40
+      p      pack       anything  2027-02-28   50   40  *
+
+      This would show on a bill if the log went on from line 7 with:
+        2027-01-04 use a probe-1 150 of api
+        2027-01-31 month-end
+        2027-02-01 use a probe-2 250 of api
+        2027-02-28 month-end
+      The bill would then be, in excess units:
+        month    old  new
+        2027-02    0   10
+
+      No bill in the log differs.
+
+    The meters differ on 1 of 1 customer.
+
+    """
+  expect run_on(log) == CommandResult { exit_code: 1, stdout }
+}
+
+test "the second search is reported even if it needs no usage" with scenarios {
+  log = [
+    "2027-01-01 pack a p1 100 until 2027-12-31",
+    "2027-01-01 pack a p2 100 until 2027-06-30",
+    "2027-01-02 use a u1 0 of api",
+    "2027-01-03 extend a p2 until 2027-12-31",
+    "2027-01-04 correct a u1 10",
+    "2027-01-05 refund a p1",
+  ]
+  stdout = """
+    a: the holdings first differ after line 5.
+        2027-01-04 correct a u1 10
+
+      grant  kind  pays for  last day    old  new
+      p1     pack  anything  2027-12-31   90  100  *
+      p2     pack  anything  2027-12-31  100   90  *
+
+      No further usage was found that would show this on a bill.
+
+      The holdings also differ after line 6, this customer's last:
+        grant  kind  pays for  last day    old  new
+        p2     pack  anything  2027-12-31  100   90  *
+
+      It takes no further usage for the bills to differ, if line 6 is followed by:
+        2027-01-31 month-end
+      The bill would then be, in excess units:
+        month                old               new
+        2027-01  0 (90 refunded)  0 (100 refunded)
+
+      The log's bills that differ, in excess units:
+        month                       old               new
+        not billed yet  0 (90 refunded)  0 (100 refunded)
+
+    The meters differ on 1 of 1 customer.
+
+    """
+  expect run_on(log) == CommandResult { exit_code: 1, stdout }
+}
+
+test "quiet months are listed, and a grant can be extended and corrected after them"
+    with scenarios {
+  log = [
+    "2027-01-05 trial a t 50 until 2027-02-14",
+    "2027-01-06 use a u1 20 of api",
+    "2027-01-31 month-end",
+    "2027-02-28 month-end",
+    "2027-03-31 month-end",
+    "2027-04-30 month-end",
+    "2027-05-03 extend a t until 2027-05-20",
+    "2027-05-04 use a u2 25 of api",
+    "2027-05-05 correct a u1 60",
+    "2027-05-31 month-end",
+    "2027-06-30 month-end",
+    "2027-07-31 month-end",
+  ]
+  stdout = """
+    a: the holdings never differ.
+
+      The log's bills, in excess units:
+        month                                   old                          new
+        2027-01                                   0                            0
+        2027-02                                   0                            0
+        2027-03                                   0                            0
+        2027-04                                   0                            0
+        2027-05         25 (+10 for earlier months)  25 (+10 for earlier months)
+        2027-06                                   0                            0
+        2027-07                                   0                            0
+        not billed yet                            0                            0
+
+      After line 12, this customer's last:
+        grant  kind  pays for  last day  old  new
+
+        meter  granted  used  expired  remaining
+        old         50    50        0          0
+        new         50    50        0          0
+
+    The meters agree on 1 customer.
+
+    """
+  expect run_on(log, "--all") == CommandResult { stdout }
+}
+
+test "the meters break a tie between grants of each kind in their own ways" with scenarios {
+  log = [
+    "2027-01-01 allowance a saver 10 rollover 10",
+    "2027-01-01 pack a older 10 until 2027-01-02",
+    "2027-01-01 pack a newer 10 until 2027-01-31",
+    "2027-01-01 trial a t 10 until 2027-01-31",
+    "2027-01-01 pack a narrow 10 until 2027-01-31 for api",
+    "2027-01-05 extend a older until 2027-01-31",
+    "2027-01-06 use a u 24 of api",
+  ]
+  stdout = """
+    a: the holdings first differ after line 7.
+        2027-01-06 use a u 24 of api
+
+      grant   kind       pays for  last day    old  new
+      older   pack       anything  2027-01-31    6    6
+      newer   pack       anything  2027-01-31   10   10
+      saver   allowance  anything  2027-01-31    0   10  *
+      narrow  pack       api       2027-01-31   10    0  *
+
+      This would show on a bill if the log went on from line 7 with:
+        2027-01-06 use a probe-1 26 of other
+        2027-01-31 month-end
+      The bill would then be, in excess units:
+        month    old  new
+        2027-01   10    0
+
+      No bill in the log differs.
+
+    The meters differ on 1 of 1 customer.
+
+    """
+  expect run_on(log) == CommandResult { exit_code: 1, stdout }
+}
+
+test "the suggested usage may be of a feature that no line names" with scenarios {
+  log = [
+    "2027-01-01 allowance a base 10 for search",
+    "2027-01-01 pack a general 10 until 2027-01-20",
+    "2027-01-02 use a u 4 of search",
+  ]
+  stdout = """
+    a: the holdings first differ after line 3.
+        2027-01-02 use a u 4 of search
+
+      grant    kind       pays for  last day    old  new
+      general  pack       anything  2027-01-20   10    6  *
+      base     allowance  search    2027-01-31    6   10  *
+
+      This would show on a bill if the log went on from line 3 with:
+        2027-01-02 use a probe-1 10 of other
+        2027-01-31 month-end
+      The bill would then be, in excess units:
+        month    old  new
+        2027-01    0    4
+
+      No bill in the log differs.
+
+    The meters differ on 1 of 1 customer.
+
+    """
+  expect run_on(log) == CommandResult { exit_code: 1, stdout }
+}
