@@ -68,7 +68,7 @@ fn Rehearsal.nudge_next_month(edit self, customer: Customer, features: [Text]) -
   _ = try @end_month()
   statements = @meters.statements()
   if rollover_in(statements.older) == rollover_in(statements.newer) { return none }
-  @nudge(statements, customer, features)
+  probes.showing_day(statements, @today()) else @nudge(statements, customer, features)
 }
 
 fn rollover_in(statement: Statement) -> Set<Grant> {

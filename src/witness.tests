@@ -98,6 +98,15 @@ test "nothing is found if it could only show on a bill after the calendar's end"
   ]) == ["not found"]
 }
 
+test "nothing is found if different units roll over into the calendar's last month" {
+  expect found_for([
+    "9999-11-01 allowance a capped 1 rollover 1 for api",
+    "9999-11-01 pack a extra 3 until 9999-12-31",
+    "9999-11-01 allowance a plain 4 for api",
+    "9999-11-01 use a u 4 of api",
+  ]) == ["not found"]
+}
+
 test "a difference that can only show at a distant expiry is found, with every month end" {
   found = found_for([
     "2027-01-01 allowance a base 100",
