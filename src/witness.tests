@@ -187,6 +187,19 @@ test "so does one between grants that an extension has made alike" {
   ]
 }
 
+// This late in the calendar, grants can be alike for every bill though none has been altered.
+test "a use that empties a differing grant is preferred only if some line alters a grant" {
+  log = [
+    "9999-11-01 allowance a base 3 rollover 3",
+    "9999-11-01 trial a wide 2 until 9999-12-31 for x,y",
+    "9999-11-01 pack a extra 6 until 9999-11-30",
+    "9999-11-01 trial a narrow 5 until 9999-11-30 for x",
+    "9999-11-01 use a u 7 of api",
+  ]
+  expect found_for(log)[0] == "9999-11-01 use a probe-1 5 of x"
+  expect found_for(log + ["9999-11-02 refund a extra"])[0] == "9999-11-01 use a probe-1 7 of x"
+}
+
 // The new meter drew on the pack, which was to end sooner, and the old one on an allowance.
 fn with_three_allowances(units: [Int], caps: [Int], pack: Int, corrected: Int) -> List<Event> {
   events_in([
