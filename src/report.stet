@@ -4,7 +4,8 @@ import ./events { Bill, Statement }
 import ./grants { Grant, Units }
 import ./lines
 import ./meters { Bills, Statements }
-import ./shadow { Difference, Outcome }
+import ./searches { Difference }
+import ./shadow { Outcome }
 import ./witness { Witness }
 
 // Customers who differ come first, in the order in which their holdings parted.
@@ -14,7 +15,7 @@ pub fn write(outcomes: Map<Text, Outcome>, shows_all: Bool) -> Text {
   })
 
   shown.sort_by(
-    ((_, outcome)) => (outcome.difference is none, outcome.agrees(), parted_at(outcome))
+    ((_, outcome)) => (outcome.differences.is_empty(), outcome.agrees(), parted_at(outcome))
   )
 
   var text = ""
@@ -25,21 +26,13 @@ pub fn write(outcomes: Map<Text, Outcome>, shows_all: Bool) -> Text {
   text + "The meters differ on {differing} of {customers}.\n"
 }
 
-fn parted_at(outcome: Outcome) -> Size { outcome.difference?.entry.line_number else 0 }
+fn parted_at(outcome: Outcome) -> Size { outcome.differences.first()?.entry.line_number else 0 }
 
 fn section(customer: Str, outcome: Outcome, shows_all: Bool) -> Text {
   var paragraphs = List<Text>()
-  if outcome.difference is some(difference) {
-    paragraphs.append(describe_difference(customer, difference))
-  } else {
-    paragraphs.push("{customer}: the holdings never differ.\n")
-  }
-
-  if outcome.closing_witness is some(witness) {
-    line_number = outcome.last_entry.line_number
-    heading = "The holdings also differ after line {line_number}, this customer's last:\n"
-    paragraphs.push(indented(heading + indented(holdings_table(outcome.closing))))
-    paragraphs.push(indented(describe_witness(customer, line_number, witness)))
+  if outcome.differences.is_empty() { paragraphs.push("{customer}: the holdings never differ.\n") }
+  for at, difference in outcome.differences {
+    paragraphs.push(describe_difference(customer, difference, is_first: at == 0))
   }
 
   paragraphs.push(indented(describe_bills(outcome, shows_all)))
@@ -47,20 +40,23 @@ fn section(customer: Str, outcome: Outcome, shows_all: Bool) -> Text {
   paragraphs.join("\n")
 }
 
-fn describe_difference(customer: Str, difference: Difference) -> List<Text> {
-  heading = "{customer}: the holdings first differ after line {difference.entry.line_number}.\n"
-  line = lines.format(customer, difference.entry.event)
+fn describe_difference(customer: Str, difference: Difference, is_first: Bool) -> Text {
+  line_number = difference.entry.line_number
+  table = indented(holdings_table(difference.statements))
+  holdings = if is_first {
+    line = indented(indented(lines.format(customer, difference.entry.event)))
+    "{customer}: the holdings first differ after line {line_number}.\n{line}\n{table}"
+  } else {
+    indented("The holdings also differ after line {line_number}, this customer's last:\n{table}")
+  }
+
   outlook = if difference.witness is some(witness) {
-    describe_witness(customer, difference.entry.line_number, witness)
+    describe_witness(customer, line_number, witness)
   } else {
     "No further usage was found that would show this on a bill.\n"
   }
 
-  [
-    heading + indented(indented(line)),
-    indented(holdings_table(difference.statements)),
-    indented(outlook),
-  ]
+  "{holdings}\n{indented(outlook)}"
 }
 
 fn describe_witness(customer: Str, line_number: Size, witness: Witness) -> Text {

@@ -20,7 +20,7 @@ test "the first difference is kept, even if the holdings come together again" {
     "2027-01-04 use a two 1 of api",
     "2027-01-05 use a three 99 of api",
   ])
-  expect outcome.difference?.entry.line_number == 4
+  expect outcome.differences.first()?.entry.line_number == 4
   expect not outcome.closing.holdings_differ() and not outcome.agrees()
 }
 
@@ -32,7 +32,7 @@ test "a correction can change what's owed while the holdings never differ" {
     "2027-01-25 use a two 10 of api",
     "2027-01-26 correct a one 10",
   ])
-  expect outcome.difference is none and not outcome.agrees()
+  expect outcome.differences.is_empty() and not outcome.agrees()
   expect (outcome.closing.older.due.excess, outcome.closing.newer.due.excess) == (10, 0)
 }
 
@@ -60,7 +60,7 @@ test "a difference in an expired grant is reported at the line that extends it" 
     "2027-01-25 correct a u 4",
     "2027-01-26 extend a short until 2027-01-26",
   ])
-  difference = outcome.difference else panic("the meters drew on different packs")
+  difference = outcome.differences.first() else panic("the meters drew on different packs")
   expect difference.entry.line_number == 5 and difference.witness is not none
   expect holdings(difference.statements.older) == ["short pack 10"]
   expect holdings(difference.statements.newer) == ["short pack 6"]
@@ -84,7 +84,7 @@ test "the difference is at the first line after which the meters hold different 
     }
   }
 
-  expect run(customer).difference?.entry.line_number == differing.min()
+  expect run(customer).differences.first()?.entry.line_number == differing.min()
 }
 
 // Whatever the search tried, the log's own bills and holdings are those of meters that only saw it.
@@ -146,7 +146,7 @@ test "quiet months are reported just as if both meters had ended each of them" (
   }
 
   outcome = run(customer_with(events) else panic("the test has a customer"))
-  expect outcome.difference?.entry.line_number == differing.min()
+  expect outcome.differences.first()?.entry.line_number == differing.min()
   expect outcome.last_entry.line_number == events.size and outcome.closing == meters.statements()
 
   shows_all = each(true, false)
@@ -171,7 +171,7 @@ test "a customer's cost grows with their own lines and their months with an allo
   expect customer.entries.size <= allowed and outcome.months.size <= allowed
 
   // Each of the two searches may end one month in vain.
-  suggested = (outcome.difference?.witness else outcome.closing_witness)?.events.size else 0
+  suggested = outcome.differences.last()?.witness?.events.size else 0
   expect OldMeter.apply.calls.size <= allowed + suggested + 2
 }
 

@@ -21,7 +21,7 @@ fn fed(events: [Event]) -> Meters {
 fn found_for(texts: [Str]) -> List<Text> { found_in(events_in(texts)) }
 
 fn found_in(events: [Event]) -> List<Text> {
-  difference = outcome_of(events).difference else return ["no difference"]
+  difference = outcome_of(events).differences.first() else return ["no difference"]
   witness = difference.witness else return ["not found"]
   witness.events.map(event => lines.format("a", event))
     + ["old {witness.bills.older.excess}, new {witness.bills.newer.excess}"]
@@ -215,7 +215,7 @@ fn with_three_allowances(units: [Int], caps: [Int], pack: Int, corrected: Int) -
 
 test "a difference shows if only one meter is brought below another allowance's cap" {
   events = with_three_allowances([100, 50, 40], caps: [100, 50, 10], pack: 50, corrected: 10)
-  witness = outcome_of(events).difference?.witness
+  witness = outcome_of(events).differences.first()?.witness
   expect witness is some(found)
     and outcome_of(events + found.events).months.last()?.bills == found.bills
 }
@@ -250,7 +250,7 @@ test "so does a difference that comes late in a long log" (seed: u64) {
 
 fn expect_true_witness(steps: [Step]) {
   events = events_from(each(copy steps, steps.filter(step => not alters_a_grant(step))))
-  difference = shadow.run(customer_with(events) else return).difference else return
+  difference = shadow.run(customer_with(events) else return).differences.first() else return
   so_far = events[..difference.entry.line_number]
   witness = difference.witness else return expect_made_alike(so_far)
   continued = outcome_of(so_far + witness.events)
@@ -301,7 +301,7 @@ fn expect_no_use_shows(meters: Meters, features: [Str]) {
 
 // Returns whether the search gave up on the last line's difference. What it finds has to be true.
 fn gives_up_on(events: [Event]) -> Bool {
-  difference = outcome_of(events).difference else return false
+  difference = outcome_of(events).differences.first() else return false
   witness = difference.witness else return true
   expect outcome_of(events + witness.events).months.last()?.bills == witness.bills
   false
