@@ -82,12 +82,17 @@ pub fn Account.today(self) -> Date { @journal.wallet.today }
 pub fn Account.statement(self) -> Statement {
   // The rules that are proved of the wallet hold of what's compared and reported.
   claim result.grants == rules.alive_on(@journal.wallet.grants, @journal.wallet.today)
+    .map(grant => rules.stated(grant))
   claim result.granted == result.used + result.expired + result.grants.sum(grant => grant.left)
   claim result.granted == @journal.wallet.granted and result.used == @journal.wallet.used
   claim result.due == @due()
 
   Statement {
-    grants: @journal.wallet.grants.filter(grant => grant.left > 0),
+    grants: @journal.wallet.grants.filter_map(grant => if grant.left > 0 {
+      some(grant.for_statement())
+    } else {
+      none
+    }),
     granted: @journal.wallet.granted,
     used: @journal.wallet.used,
     expired: @journal.wallet.expired,

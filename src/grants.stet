@@ -21,29 +21,11 @@ pub data Grant {
 // The terms of a grant that's given afresh each month.
 pub data Allowance { name: Text, units: Units, features: List<Text>, rollover_cap: Units }
 
-// An allowance that a customer has.
-pub data Subscription {
-  terms: Allowance,
-  given: Units,  // What it has given so far this month.
-  is_canceled: Bool = false,
-}
+pub fn Grant.covers(self, feature: Str) -> Bool { covers(@features, feature) }
 
-pub fn Allowance.grant_on(self, day: Date) -> Grant {
-  Grant {
-    name: @name,
-    kind: :allowance,
-    features: @features,
-    last_day: day.year_month().last_day(),
-    left: @units,
-    rollover_cap: @rollover_cap,
-  }
-}
+// Whether a grant that's limited to these features pays for this one.
+pub fn covers(features: [Text], feature: Str) -> Bool {
+  claim result == (features.size == 0 or any listed in features { listed == feature })
 
-// A name alone isn't enough, since rollover has its allowance's.
-pub fn Grant.is_named(self, name: Str, kind: Kind) -> Bool { @kind == kind and @name == name }
-
-pub fn Grant.covers(self, feature: Str) -> Bool {
-  claim result == (@features.size == 0 or any listed in @features { listed == feature })
-
-  @features.is_empty() or @features.any(listed => listed == feature)
+  features.is_empty() or features.any(listed => listed == feature)
 }

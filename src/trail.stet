@@ -35,14 +35,3 @@ pub fn Trail.last_where<T: Copy + Owned>(self, is_wanted: fn(T) -> Bool) -> T? {
 
   none
 }
-
-// The items that have been pushed since this one last was.
-pub fn Trail.since<T: Copy + Key + Owned>(self, item: T) -> Set<T> {
-  var rest = copy self, newer = Set<T>()
-  while rest.newest is some(link) and link.item != item {
-    _ = newer.add(link.item)
-    rest = link.earlier
-  }
-
-  newer
-}

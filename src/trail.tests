@@ -7,7 +7,7 @@ test "a trail and its copy grow apart" {
   expect trail.last_where(item => item % 2 == 1) == 3
   expect other.last_where(item => item % 2 == 0) == 2
   expect other.last_where(item => item > 5) is none
-  expect trail.since(2) == Set.of([3, 4]) and other.since(5).is_empty()
+  expect trail.last_where(item => item > 3) == 4 and other.last_where(item => item > 3) == 5
 }
 
 test "a long trail is searched and dropped without running out of stack" {

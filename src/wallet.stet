@@ -1,23 +1,24 @@
 // The new logic: one customer's credit, and the choice of which grant pays.
 import time { Date }
 import ./events { Change, Extension }
-import ./grants { Allowance, Grant, Kind, Subscription, Total, Units }
+import ./grants { Allowance, Grant, Kind, Total, Units }
+import ./held_grants { HeldGrant, Serial, Subscription }
 import ./rules
 import ./trail { Trail }
 
 pub type Wallet {
   pub readonly today: Date,
-  pub readonly grants: List<Grant> = [],                // In the order in which they pay.
-  pub readonly subscriptions: List<Subscription> = [],  // Oldest first.
-  pub readonly granted: Total = 0,                      // Refunded units come off this.
+  pub readonly grants: List<HeldGrant> = [],  // In the order in which they pay.
+  pub readonly subscriptions: List<Subscription> = [],
+  pub readonly granted: Total = 0,  // Refunded units come off this.
   pub readonly refunded: Total = 0,
   pub readonly used: Total = 0,  // Usage that grants paid for.
   pub readonly expired: Total = 0,
   pub readonly excess: Total = 0,          // Usage that no grant paid for.
   pub readonly earlier_excess: Total = 0,  // The part of that from before this month.
   // Each trial and pack as it was when it ran out or expired, since it may yet be extended.
-  pub readonly ended: Trail<Grant> = Trail(),
-  names_by_age: Trail<Text> = Trail(),  // Those of all the trials and packs, oldest first.
+  pub readonly ended: Trail<HeldGrant> = Trail(),
+  pub readonly next_serial: Serial = 0,
 }
   // No unit is lost or invented.
   claim @granted == @used + @expired + @grants.sum(grant => grant.left)
@@ -27,7 +28,7 @@ pub type Wallet {
   // A month's excess is never negative, so only an adjustment can lower what's owed.
   claim 0 <= @earlier_excess <= @excess
 
-spec fn is_soonest_first(grants: [Grant]) -> Bool {
+spec fn is_soonest_first(grants: [HeldGrant]) -> Bool {
   every later in 0..grants.size {
     every sooner in 0..later { grants[sooner].last_day <= grants[later].last_day }
   }
@@ -43,35 +44,51 @@ pub fn Wallet.new(today: Date) -> Wallet {
 
 // Of two grants that expire together, one whose units can roll over pays last, since they aren't
 // about to be lost. Next, the one with fewer features pays first, since the other may still be
-// needed elsewhere. The sort is stable, so after their kinds, the older one pays first.
-fn sort_for_paying(edit grants: List<Grant>) {
+// needed elsewhere. After their kinds, the older one pays first.
+fn sort_for_paying(edit grants: List<HeldGrant>) {
   grants.sort_by(grant => {
     rolls_over = grant.rollover_cap > 0
-    (grant.last_day, rolls_over, grant.features.is_empty(), grant.features.size, Int(grant.kind))
+    breadth = (grant.features.is_empty(), grant.features.size)
+    (grant.last_day, rolls_over, breadth, Int(grant.kind), grant.serial)
   })
+}
+
+fn insert_for_paying(edit grants: List<HeldGrant>, take grant: HeldGrant) {
+  claim is_permutation(grants, old grants + [old grant]) and is_soonest_first(grants)
+
+  grants.push(grant)
+  sort_for_paying(edit grants)
 }
 
 pub fn Wallet.give(edit self, take grant: Grant) {
   require @today <= grant.last_day
-  claim is_permutation(@grants, old @grants + [old grant])
+  claim is_permutation(@grants, old @grants + [rules.numbered(old grant, old @next_serial)])
   claim @granted == old @granted + (old grant).left
   claim @used == old @used and @expired == old @expired and @excess == old @excess
 
-  if grant.kind is :trial | :pack { @names_by_age.push(grant.name) }
-  @granted += grant.left
-  @grants.push(grant)
-  sort_for_paying(edit @grants)
+  @add(HeldGrant(grant, @next_serial))
+  @next_serial += 1
 }
 
 // Gives this month's units in full, however little of the month is left.
 pub fn Wallet.subscribe(edit self, take allowance: Allowance) {
-  claim is_permutation(@grants, old @grants + [rules.given_by(old allowance, @today)])
-  claim @subscriptions == old @subscriptions + [rules.begun(old allowance)]
+  spec begun = rules.begun(old allowance, old @next_serial)
+  claim is_permutation(@grants, old @grants + [rules.given_by(begun, @today)])
+  claim @subscriptions == old @subscriptions + [begun]
   claim @granted == old @granted + (old allowance).units
   claim @used == old @used and @expired == old @expired and @excess == old @excess
 
-  @give(allowance.grant_on(@today))
-  @subscriptions.push(Subscription { terms: allowance, given: allowance.units })
+  subscription = Subscription { terms: allowance, serial: @next_serial, given: allowance.units }
+  @add(subscription.grant_on(@today))
+  @subscriptions.push(subscription)
+  @next_serial += 1
+}
+
+fn Wallet.add(edit self, take grant: HeldGrant) {
+  require @today <= grant.last_day
+
+  @granted += grant.left
+  insert_for_paying(edit @grants, grant)
 }
 
 // The new cap applies at once. So do the new units, if they're more than this month has given.
@@ -93,26 +110,15 @@ pub fn Wallet.change(edit self, change: Change) {
 
   // This month's grant is made anew, since it's been forgotten if it ran out.
   left = withdraw(edit @grants, change.name, :allowance) + raise
-  @grants.push(Grant { ..subscription.terms.grant_on(@today), left: Int(left) })
+  insert_for_paying(edit @grants, HeldGrant { ..subscription.grant_on(@today), left: Int(left) })
   @granted += raise
-  sort_allowances_by_age(edit @grants, @subscriptions)
-  sort_for_paying(edit @grants)
 }
 
 fn Wallet.find_subscription(self, name: Str) -> Int? {
   @subscriptions.find_where(held => held.terms.name == name)
 }
 
-// Only a grant's place in the list tells sort_for_paying its age, and a changed one has lost that.
-fn sort_allowances_by_age(edit grants: List<Grant>, oldest_first: [Subscription]) {
-  claim is_permutation(grants, old grants)
-
-  var ranks = Map<Text, Size>()
-  for rank, subscription in oldest_first { ranks[subscription.terms.name] = rank }
-  grants.sort_by(grant => if grant.kind is :allowance { ranks[grant.name] } else { 0 })
-}
-
-// A trial stops at once. An allowance is kept until the month ends, so that it still has its age.
+// A trial stops at once. An allowance keeps this month's units, but isn't given again.
 pub fn Wallet.cancel(edit self, name: Str) {
   claim rules.cancels(old @grants, old @subscriptions, name, @today, @grants)
   claim @subscriptions == rules.with_canceled(old @subscriptions, name)
@@ -121,7 +127,7 @@ pub fn Wallet.cancel(edit self, name: Str) {
 
   if @find_subscription(name) is some(at) {
     @change(Change { name, units: 0, rollover_cap: 0 })
-    @subscriptions[at].is_canceled = true
+    _ = @subscriptions.remove(at)
   } else {
     @expired += withdraw(edit @grants, name, :trial)
   }
@@ -143,7 +149,7 @@ pub fn Wallet.refund(edit self, name: Str) {
 }
 
 // Removes a grant if it's held, and returns the units that it had left.
-fn withdraw(edit grants: List<Grant>, name: Str, kind: Kind) -> Total {
+fn withdraw(edit grants: List<HeldGrant>, name: Str, kind: Kind) -> Total {
   claim grants == rules.without(old grants, name, kind)
   claim result == rules.left_in(old grants, name, kind)
   claim result + grants.sum(grant => grant.left) == (old grants).sum(grant => grant.left)
@@ -174,16 +180,7 @@ pub fn Wallet.extend(edit self, extension: Extension) {
     ended
   }
 
-  insert_by_age(edit @grants, Grant { ..extended, last_day }, @names_by_age.since(name))
-}
-
-// Only a grant's place in the list tells sort_for_paying its age, so the younger ones go after it.
-fn insert_by_age(edit grants: List<Grant>, take grant: Grant, younger: Set<Text>) {
-  claim is_permutation(grants, old grants + [old grant]) and is_soonest_first(grants)
-
-  grants.push(grant)
-  grants.sort_by(held => younger.has(held.name))
-  sort_for_paying(edit grants)
+  insert_for_paying(edit @grants, HeldGrant { ..extended, last_day })
 }
 
 // Moves on to a later day. Grants that have run out are dropped too.
@@ -259,7 +256,6 @@ pub fn Wallet.end_month(edit self) {
   prove is_permutation(rules.alive_on(@grants, first_day), rules.alive_on(rolled, first_day))
   proof rules.forfeits_add_up(old @grants, first_day)
   @advance(next.first_day())
-  @subscriptions.retain(subscription => not subscription.is_canceled)
   for edit subscription in @subscriptions { subscription.given = subscription.terms.units }
   @renew()
 }
@@ -267,7 +263,7 @@ pub fn Wallet.end_month(edit self) {
 fn Wallet.renew(edit self) {
   claim is_permutation(
     @grants,
-    old @grants + @subscriptions.map(held => rules.given_by(held.terms, @today)),
+    old @grants + @subscriptions.map(held => rules.given_by(held, @today)),
   )
   claim @granted == old @granted + @subscriptions.sum(held => held.terms.units)
   claim identical(self, Wallet { ..old self, grants: @grants, granted: @granted })
@@ -275,13 +271,13 @@ fn Wallet.renew(edit self) {
   for at, subscription in copy @subscriptions {
     invariant is_permutation(
       @grants,
-      old @grants + @subscriptions[..at].map(held => rules.given_by(held.terms, @today)),
+      old @grants + @subscriptions[..at].map(held => rules.given_by(held, @today)),
     )
 
-    @give(subscription.terms.grant_on(@today))
-    prove @subscriptions[..at + 1].map(held => rules.given_by(held.terms, @today))
-      == @subscriptions[..at].map(held => rules.given_by(held.terms, @today))
-        + [rules.given_by(subscription.terms, @today)]
+    @add(subscription.grant_on(@today))
+    prove @subscriptions[..at + 1].map(held => rules.given_by(held, @today))
+      == @subscriptions[..at].map(held => rules.given_by(held, @today))
+        + [rules.given_by(subscription, @today)]
   }
 }
 
@@ -299,7 +295,7 @@ fn Wallet.roll_over(edit self, first_day: Date) {
     if grant.rollover_cap == 0 { continue }
     kept = min(grant.left, grant.rollover_cap)
     @expired += grant.left - kept
-    grant = Grant { ..grant, kind: :rollover, last_day, left: kept, rollover_cap: 0 }
+    grant = HeldGrant { ..grant, kind: :rollover, last_day, left: kept, rollover_cap: 0 }
   }
 
   sort_for_paying(edit @grants)
