@@ -1,20 +1,26 @@
 """The older usage meter. It stores one customer's grants, and records their usage.
 
 It chooses the grant that pays by its kind, and never looks at which one expires first.
+
+Within a kind, the oldest pays first. A plan's, trial's or pack's age is its `serial`, which is the
+number of the journal entry that first gave it. That stays with it through a change, an extension
+or a rollover, and a plan passes its own to each month's grant.
 """
 import calendar
 import copy
+from bisect import insort
 from collections import namedtuple
 from datetime import timedelta
-from itertools import takewhile
+from operator import attrgetter
 
-PAYING_ORDER = {"allowance": 0, "rollover": 1, "trial": 2, "pack": 3}
+ALLOWANCE, ROLLOVER, TRIAL, PACK = range(4)  # The kinds of grant, in the order in which they pay.
+PAYING_ORDER = attrgetter("kind", "serial")
 ENTRIES_PER_PAGE = 32
 
 # A grant with no features pays for any.
-Grant = namedtuple("Grant", "name kind features last_day left rollover_cap")
+Grant = namedtuple("Grant", "name kind features last_day left rollover_cap serial")
 # A plan's `given` is what it has given so far this month.
-Plan = namedtuple("Plan", "name units features rollover_cap given is_canceled", defaults=[0, False])
+Plan = namedtuple("Plan", "name units features rollover_cap given serial")
 Bill = namedtuple("Bill", "excess adjustment refunded")
 
 
@@ -27,7 +33,7 @@ class Books:
 
     def __init__(self):
         self.grants = []  # In the order in which they pay.
-        self.plans = {}  # By name, oldest first.
+        self.plans = {}  # By name, until they're canceled.
         # Each trial and pack as it was when it ran out or expired. It's a chain of pairs, (latest,
         # earlier ones), which copies can share.
         self.ended = None
@@ -51,49 +57,44 @@ class Books:
                 kept.append(grant)
             else:
                 self.expired += grant.left
-                if grant.kind in ("trial", "pack"):
+                if grant.kind in (TRIAL, PACK):
                     self.ended = (grant, self.ended)
         self.grants = kept
 
     def add_grant(self, _day, grant):
         self.granted += grant.left
-        index = len(self.grants)
-        while index and PAYING_ORDER[self.grants[index - 1].kind] > PAYING_ORDER[grant.kind]:
-            index -= 1
-        self.grants.insert(index, grant)
+        self.hold(grant)
 
     def renew(self, day, plan):
         """Begins one of a plan's months, which may be its first."""
-        self.plans[plan.name] = Plan(plan.name, plan.units, plan.features, plan.rollover_cap, plan.units)
-        last_day = end_of_month(day)
-        self.add_grant(day, Grant(plan.name, "allowance", plan.features, last_day, plan.units, plan.rollover_cap))
+        name, units, features, rollover_cap, _, serial = plan
+        self.plans[name] = Plan(name, units, features, rollover_cap, units, serial)
+        self.add_grant(day, Grant(name, ALLOWANCE, features, end_of_month(day), units, rollover_cap, serial))
 
     def change_plan(self, day, name, units, rollover_cap):
-        plan = self.plans[name]
-        extra = max(units - plan.given, 0)
-        self.plans[name] = Plan(name, units, plan.features, rollover_cap, plan.given + extra)
+        _, _, features, _, given, serial = self.plans[name]
+        extra = max(units - given, 0)
+        self.plans[name] = Plan(name, units, features, rollover_cap, given + extra, serial)
         self.granted += extra
 
         # This month's grant is made anew, since it's been forgotten if it ran out.
-        left = self.withdraw(name, "allowance") + extra
-        older = set(takewhile(lambda other: other != name, self.plans))
-        index = sum(grant.kind == "allowance" and grant.name in older for grant in self.grants)
-        self.grants.insert(index, Grant(name, "allowance", plan.features, end_of_month(day), left, rollover_cap))
+        left = self.withdraw(name, ALLOWANCE) + extra
+        self.hold(Grant(name, ALLOWANCE, features, end_of_month(day), left, rollover_cap, serial))
 
     def cancel(self, day, name):
-        """A trial stops at once. A plan is kept until the month ends, so that it still has its age."""
+        """A trial stops at once. A plan keeps this month's units, but isn't renewed."""
         if name in self.plans:
             self.change_plan(day, name, 0, 0)
-            self.plans[name] = self.plans[name]._replace(is_canceled=True)
+            del self.plans[name]
         else:
-            self.expired += self.withdraw(name, "trial")
+            self.expired += self.withdraw(name, TRIAL)
 
     def refund_pack(self, _day, name):
-        left = self.withdraw(name, "pack")
+        left = self.withdraw(name, PACK)
         self.granted -= left
         self.refunded += left
 
-    def extend_grant(self, _day, name, last_day, ranks):
+    def extend_grant(self, _day, name, last_day):
         """A grant that has ended comes back with the units that it had left."""
         grant = next((held for held in self.grants if held.name == name), None)
         if grant:
@@ -103,9 +104,10 @@ class Books:
             while grant.name != name:
                 grant, earlier = earlier
             self.expired -= grant.left
-        self.grants.append(grant._replace(last_day=last_day))
-        # Allowances and rollover have no rank, and stay in their order.
-        self.grants.sort(key=lambda each: (PAYING_ORDER[each.kind], ranks.get(each.name, 0)))
+        self.hold(grant._replace(last_day=last_day))
+
+    def hold(self, grant):
+        insort(self.grants, grant, key=PAYING_ORDER)
 
     def withdraw(self, name, kind):
         """Removes a grant if it's held, and returns the units that it had left."""
@@ -117,10 +119,10 @@ class Books:
     def draw(self, _day, feature, units):
         for index, grant in enumerate(self.grants):
             if units and (not grant.features or feature in grant.features):
-                name, kind, features, last_day, left, rollover_cap = grant
-                # min and _replace would be a good deal slower.
+                name, kind, features, last_day, left, rollover_cap, serial = grant
+                # min, _replace and Grant(...) would each be slower.
                 drawn = units if units < left else left
-                self.grants[index] = Grant(name, kind, features, last_day, left - drawn, rollover_cap)
+                self.grants[index] = Grant._make((name, kind, features, last_day, left - drawn, rollover_cap, serial))
                 self.used += drawn
                 units -= drawn
         self.excess += units
@@ -144,9 +146,9 @@ class Books:
             if grant.rollover_cap:
                 kept = min(grant.left, grant.rollover_cap)
                 self.expired += grant.left - kept
-                self.grants[index] = Grant(grant.name, "rollover", grant.features, end_of_month(first_day), kept, 0)
+                last_day = end_of_month(first_day)
+                self.grants[index] = Grant(grant.name, ROLLOVER, grant.features, last_day, kept, 0, grant.serial)
         self.expire(first_day)
-        self.plans = {name: plan for name, plan in self.plans.items() if not plan.is_canceled}
         for plan in self.plans.values():
             self.renew(first_day, plan)
 
@@ -172,7 +174,6 @@ class Meter:
         self.page_openings = []  # A copy of the books from the top of each page of the journal.
         self.page_usage = {}  # What usage_in gave for a page, until that page next changes.
         self.usage_entries = {}
-        self.ranks = {}  # For each trial and pack, how many are older.
         self.billed = self.credited = 0  # The excess units and the refunded units on the bills so far.
 
     def copy(self):
@@ -182,15 +183,13 @@ class Meter:
         other.page_openings = list(self.page_openings)
         other.page_usage = dict(self.page_usage)
         other.usage_entries = dict(self.usage_entries)
-        other.ranks = dict(self.ranks)
         return other
 
-    def add_plan(self, day, plan):
-        self._record(day, Books.renew, plan)
+    def add_plan(self, day, name, units, features, rollover_cap):
+        self._record(day, Books.renew, Plan(name, units, features, rollover_cap, 0, len(self.journal)))
 
-    def add_grant(self, day, grant):
-        self.ranks[grant.name] = len(self.ranks)
-        self._record(day, Books.add_grant, grant)
+    def add_grant(self, day, name, kind, features, last_day, units):
+        self._record(day, Books.add_grant, Grant(name, kind, features, last_day, units, 0, len(self.journal)))
 
     def change_plan(self, day, name, units, rollover_cap):
         self._record(day, Books.change_plan, name, units, rollover_cap)
@@ -202,8 +201,7 @@ class Meter:
         self._record(day, Books.refund_pack, name)
 
     def extend_grant(self, day, name, last_day):
-        # The ranks so far never change, so a copy of this meter can replay the entry too.
-        self._record(day, Books.extend_grant, name, last_day, self.ranks)
+        self._record(day, Books.extend_grant, name, last_day)
 
     def record_usage(self, day, name, feature, units):
         self.usage_entries[name] = len(self.journal)

@@ -2,6 +2,14 @@
 import meter
 from stet import Action, Bill, Grant, Kind, Statement
 
+KINDS = {
+    meter.ALLOWANCE: Kind("allowance"),
+    meter.ROLLOVER: Kind("rollover"),
+    meter.TRIAL: Kind("trial"),
+    meter.PACK: Kind("pack"),
+}
+OLD_KINDS = {kind: old_kind for old_kind, kind in KINDS.items()}
+
 
 class OldAccount:
     def __init__(self, account):
@@ -17,11 +25,10 @@ class OldAccount:
     def apply(self, event):
         match event.action:
             case Action.subscribe(terms):
-                plan = meter.Plan(terms.name, terms.units, terms.features, terms.rollover_cap)
-                self.account.add_plan(event.day, plan)
+                self.account.add_plan(event.day, terms.name, terms.units, terms.features, terms.rollover_cap)
             case Action.give(grant):
-                stored = meter.Grant(grant.name, grant.kind.value, grant.features, grant.last_day, grant.left, 0)
-                self.account.add_grant(event.day, stored)
+                kind = OLD_KINDS[grant.kind]
+                self.account.add_grant(event.day, grant.name, kind, grant.features, grant.last_day, grant.left)
             case Action.use(usage):
                 self.account.record_usage(event.day, usage.name, usage.feature, usage.units)
             case Action.correct(correction):
@@ -43,7 +50,7 @@ class OldAccount:
     def statement(self):
         books = self.account.books
         grants = [
-            Grant(grant.name, Kind(grant.kind), grant.features, grant.last_day, grant.left, grant.rollover_cap)
+            Grant(grant.name, KINDS[grant.kind], grant.features, grant.last_day, grant.left, grant.rollover_cap)
             for grant in books.grants
             if grant.left
         ]
