@@ -10,12 +10,18 @@ pub type Customer {
   // With the month ends since the first of them, except for those of quiet months.
   pub readonly entries: List<Entry> = [],
   pub readonly use_names: Set<Text> = Set(),
-  grants: Map<Text, Standing> = Map(),
-  last_days: Map<Text, Date> = Map(),  // Those of the trials and packs, as extended so far.
+  grants: Map<Text, GrantRecord> = Map(),
+}
+
+// What the log has said of a grant so far.
+data GrantRecord {
+  kind: Kind,
+  last_day: Date? = none,  // A trial's or a pack's, as extended. An allowance has none.
+  standing: Standing = :open,
 }
 
 // A grant stays open here even once it's used up or expired, since only the meters know that.
-type Standing = open(Kind) | canceled | refunded
+type Standing = open | canceled | refunded
 
 pub type EventLog {
   pub readonly customers: Map<Text, Customer> = Map(),
@@ -33,11 +39,26 @@ pub fn EventLog.add_line(edit self, bytes: [u8]) {
   entry = Entry { line_number: @line_count, event: line.event }
   if line.customer is some(name) {
     edit customer = @customers.get_or_insert(name, Customer {})
-    customer.check_names(entry.event)
-    customer.entries.push(entry)
+    customer.check(entry.event)
+    customer.record(entry)
   } else {
     for _, edit customer in @customers { customer.end_month(entry) }
   }
+}
+
+// Adds an entry that has been checked. Later checks, and end_month, go by what's recorded here.
+fn Customer.record(edit self, take entry: Entry) {
+  match entry.event.action {
+    :subscribe(allowance) => @grants[allowance.name] = GrantRecord { kind: :allowance }
+    :give(grant) => @grants[grant.name] = GrantRecord { kind: grant.kind, last_day: grant.last_day }
+    :use(usage) => _ = @use_names.add(usage.name)
+    :cancel(name) => @grants[name].standing = :canceled
+    :refund(name) => @grants[name].standing = :refunded
+    :extend(extension) => @grants[extension.name].last_day = extension.last_day
+    :correct(_) | :change(_) | :end_month => {}
+  }
+
+  @entries.push(entry)
 }
 
 // A month is quiet if the customer has no line in it, and no allowance. It bills nothing, and what
@@ -49,12 +70,12 @@ fn Customer.end_month(edit self, entry: Entry) {
       and @entries == (old @entries)[..@entries.size - 1] + [entry]
       and before.event.action is :end_month
       and dropped.event.action is :end_month
-      and every _, standing in @grants { standing != :open(:allowance) })
+      and every _, grant in @grants { grant.kind != :allowance or grant.standing != :open })
 
   was_quiet = @entries is [.., before, last]
     and before.event.action is :end_month
     and last.event.action is :end_month
-    and not @grants.any((_, standing) => standing is :open(:allowance))
+    and not @grants.any((_, grant) => grant.kind is :allowance and grant.standing is :open)
   if was_quiet { _ = @entries.pop() }
   @entries.push(entry)
 }
@@ -78,32 +99,25 @@ fn day_after_event(today: Date, event: Event) -> Date {
   event.day.plus_days(1) else fail BadLine { reason: "no month follows {month}" }
 }
 
-fn Customer.check_names(edit self, event: Event) {
+// Fails unless the event can follow the customer's earlier ones.
+fn Customer.check(self, event: Event) {
   match event.action {
-    :subscribe(allowance) => @add_grant(allowance.name, :allowance)
-    :give(grant) => {
-      @add_grant(grant.name, grant.kind)
-      @last_days[grant.name] = grant.last_day
-    }
-    :use(usage) => if not @use_names.add(usage.name) { fail name_taken("use", usage.name) }
+    :subscribe(allowance) => @check_new_grant(allowance.name)
+    :give(grant) => @check_new_grant(grant.name)
+    :use(usage) => if @use_names.has(usage.name) { fail name_taken("use", usage.name) }
     :correct(correction) => if not @use_names.has(correction.name) {
       fail BadLine { reason: "this customer has no earlier use named \"{correction.name}\"" }
     }
     :change(change) => @check_open(change.name, [:allowance], "only an allowance can be changed")
-    :cancel(name) => {
+    :cancel(name) =>
       @check_open(name, [:allowance, :trial], "only an allowance or a trial can be canceled")
-      @grants[name] = :canceled
-    }
-    :refund(name) => {
-      @check_open(name, [:pack], "only a pack can be refunded")
-      @grants[name] = :refunded
-    }
-    :extend(extension) => @extend(extension, event.day)
+    :refund(name) => @check_open(name, [:pack], "only a pack can be refunded")
+    :extend(extension) => @check_extension(extension, event.day)
     :end_month => {}
   }
 }
 
-fn Customer.extend(edit self, extension: Extension, today: Date) {
+fn Customer.check_extension(self, extension: Extension, today: Date) {
   Extension { name, last_day } = extension
   @check_open(name, [:trial, :pack], "only a trial or a pack can be extended")
   refusal = "\"{name}\" can't be extended until {last_day}"
@@ -111,16 +125,13 @@ fn Customer.extend(edit self, extension: Extension, today: Date) {
     fail BadLine { reason: "{refusal}, which is before this line's date" }
   }
 
-  if last_day <= @last_days[name] {
-    fail BadLine { reason: "{refusal}, since its last day is already {@last_days[name]}" }
+  if @grants[name].last_day is some(so_far) and last_day <= so_far {
+    fail BadLine { reason: "{refusal}, since its last day is already {so_far}" }
   }
-
-  @last_days[name] = last_day
 }
 
-fn Customer.add_grant(edit self, name: Str, kind: Kind) {
+fn Customer.check_new_grant(self, name: Str) {
   if @grants.has(name) { fail name_taken("grant", name) }
-  @grants[name] = :open(kind)
 }
 
 fn name_taken(what: Str, name: Str) -> BadLine {
@@ -129,12 +140,14 @@ fn name_taken(what: Str, name: Str) -> BadLine {
 
 // `rule` is what to tell the user if the grant isn't of one of these kinds.
 fn Customer.check_open(self, name: Str, kinds: [Kind], rule: Str) {
-  reason = match @grants.get(name) {
-    none => "this customer has no earlier grant named \"{name}\""
-    some(:canceled) => "\"{name}\" has already been canceled"
-    some(:refunded) => "\"{name}\" has already been refunded"
-    some(:open(kind)) if kinds.has(kind) => return
-    some(:open(kind)) => "{rule}, and not the {kind.name} \"{name}\""
+  grant = @grants.get(name)
+    else fail BadLine { reason: "this customer has no earlier grant named \"{name}\"" }
+
+  reason = match grant.standing {
+    :canceled => "\"{name}\" has already been canceled"
+    :refunded => "\"{name}\" has already been refunded"
+    :open if kinds.has(grant.kind) => return
+    :open => "{rule}, and not the {grant.kind.name} \"{name}\""
   }
 
   fail BadLine { reason }
