@@ -1,6 +1,6 @@
 import ./events { Action, Change, Extension, Usage }
 import ./grants { Grant, Kind }
-import ./helpers { Step, date, events_from, many_steps }
+import ./helpers { Step, date, events_from, many_steps, pack }
 
 fn Account.on(edit self, day: Str, action: Action) -> Bill? {
   @apply(Event { day: date(day), action })
@@ -9,8 +9,7 @@ fn Account.on(edit self, day: Str, action: Action) -> Bill? {
 // An account with a pack of 100 units, which paid for "first" and left 50 of "second" as excess.
 fn overdrawn() -> Account {
   var account = Account.open(date("2027-01-01"))
-  pack = Grant { name: "pack", kind: :pack, features: [], last_day: date("2027-01-20"), left: 100 }
-  _ = account.on("2027-01-01", :give(pack))
+  _ = account.on("2027-01-01", :give(pack("pack", 100, "2027-01-20")))
   _ = account.on("2027-01-02", :use(Usage { name: "first", feature: "api", units: 100 }))
   _ = account.on("2027-01-03", :use(Usage { name: "second", feature: "api", units: 50 }))
   account

@@ -1,18 +1,12 @@
-import ./helpers { Step, events_from }
-
-fn read(texts: [Str]) -> EventLog {
-  var log = EventLog()
-  for text in texts { log.add_line(text) }
-  log
-}
+import ./helpers { Step, events_from, log_of }
 
 fn refusal(texts: [Str]) -> Text {
-  _ = read(texts) catch e { return e.reason }
+  _ = log_of(texts) catch e { return e.reason }
   "accepted"
 }
 
 test "each customer gets their own lines, and the month ends after the first of them" {
-  log = read([
+  log = log_of([
     "# January",
     "2027-01-05 use ann u 1 of api",
     "2027-01-31 month-end",
@@ -27,7 +21,7 @@ test "each customer gets their own lines, and the month ends after the first of 
 }
 
 test "of a run of months with no line and no allowance, a customer keeps the last one's end" {
-  log = read([
+  log = log_of([
     "2027-01-05 trial ann t 1 until 2027-03-15",
     "2027-01-05 allowance bob base 1",
     "2027-01-05 allowance cy base 1",
@@ -67,7 +61,7 @@ test "a name stands for one grant or one use of its customer" {
 
 // The refusal of these lines, which have no dates, after a grant of each kind and a use.
 fn refusal_after_grants(texts: [Str]) -> Text {
-  var log = read([
+  var log = log_of([
     "2027-01-01 allowance a base 1",
     "2027-01-01 trial a welcome 1 until 2027-01-02",
     "2027-01-01 pack a extra 1 until 2027-01-02",
@@ -186,8 +180,8 @@ test "however a line ends, the next event is read or the log is refused" (
   }
 
   if ending.is_read {
-    expect with_quiet_month_ends(read(text.lines()).customers["acme"].entries) == events
+    expect with_quiet_month_ends(log_of(text.lines()).customers["acme"].entries) == events
   } else {
-    expect read(text.lines()) fails BadLine { .. }
+    expect log_of(text.lines()) fails BadLine { .. }
   }
 }

@@ -2,10 +2,55 @@ import random
 import time { Date }
 import ./event_log { Customer, EventLog }
 import ./events { Change, Correction, Event, Extension, Usage }
-import ./grants { Allowance, Grant, Kind }
+import ./grants { Allowance, Grant, Kind, Units }
 import ./lines
+import ./report
+import ./shadow { Outcome }
 
 pub fn date(text: Str) -> Date { Date.parse(text) else panic("a test's date is valid") }
+
+pub fn pack(name: Str, units: Units, last_day: Str = "2027-12-31", features: [Text] = []) -> Grant {
+  Grant { name, kind: :pack, features, last_day: date(last_day), left: units }
+}
+
+// Here and below, a Line is a Str or a Text, so that tests can write lines out or build them.
+pub fn log_of<Line: Shown>(texts: [Line]) -> EventLog {
+  var log = EventLog()
+  for text in texts { log.add_line("{text}") }
+  log
+}
+
+// Reads one customer's events from the lines of a log.
+pub fn events_in<Line: Shown>(texts: [Line]) -> List<Event> {
+  texts.map(text => (lines.parse("{text}") else panic("a test's line isn't blank")).event)
+}
+
+// Returns the one customer of a log that has these events, or none if it has only month ends.
+pub fn customer_with(events: [Event]) -> Customer? {
+  log_of(events.map(event => lines.format("a", event))).customers.get("a")
+}
+
+pub fn outcome_of(events: [Event]) -> Outcome {
+  shadow.run(customer_with(events) else panic("the test has a customer"))
+}
+
+pub fn report_of(outcome: Outcome, shows_all: Bool) -> Text {
+  report.write(Map.of_pairs([("a", outcome)]), shows_all)
+}
+
+// In each meter the correction empties a different grant, and by then the trial has expired.
+pub fn corrected_after_expiry(second_use: Units) -> List<Text> {
+  [
+    "2027-01-01 allowance a base 10",
+    "2027-01-01 trial a welcome 10 until 2027-01-20",
+    "2027-01-02 use a one 0 of api",
+    "2027-01-25 use a two {second_use} of api",
+    "2027-01-26 correct a one 10",
+  ]
+}
+
+// The second use empties the allowance in both meters, so their holdings never differ.
+pub const only_bills_differ = corrected_after_expiry(second_use: 10)
 
 // The steps from which tests generate one customer's events. Features are few, and amounts and
 // lifetimes are small, so that grants often overlap, tie and run out.
@@ -134,7 +179,7 @@ pub fn altered_events(edit rng: random.Rng, new_last_days: [Str]) -> List<Event>
 
   given.push("2027-01-02 use a u 0 of api")
   altered.push("2027-01-04 correct a u {1 + rng.below(8)}")
-  events_in((given + altered).map(text => text[..]))
+  events_in(given + altered)
 }
 
 // Counts back from the newest name, whose grant is the likeliest to have units left.
@@ -204,16 +249,4 @@ pub fn events_from(steps: [Step]) -> List<Event> {
   }
 
   events
-}
-
-// Reads one customer's events from the lines of a log.
-pub fn events_in(texts: [Str]) -> List<Event> {
-  texts.map(text => (lines.parse(text) else panic("a test's line isn't blank")).event)
-}
-
-// Returns the one customer of a log that has these events, or none if it has only month ends.
-pub fn customer_with(events: [Event]) -> Customer? {
-  var log = EventLog()
-  for event in events { log.add_line(lines.format("acme", event)) }
-  log.customers.get("acme")
 }

@@ -1,11 +1,13 @@
 // These tests run the real main, with the real Python, on a simulated machine.
 import glue
 import server/scenarios { CommandResult, run_command }
+import ./helpers { corrected_after_expiry, only_bills_differ }
 import ./old_meter { OldMeter }
 
-fn run_on(log: [Str], options: Str = "") -> CommandResult {
+fn run_on<Line: Shown>(log: [Line], options: Str = "") -> CommandResult {
+  text = log.map(line => "{line}").join("\n")
   var result = CommandResult {}
-  scenarios.run(main, autostart: false, files: [("log", log.join("\n"))], () => {
+  scenarios.run(main, autostart: false, files: [("log", text)], () => {
     result = run_command("{options} log")
   })
 
@@ -43,15 +45,6 @@ test "any one customer's line is enough" with scenarios {
     == CommandResult { stdout: "The meters agree on 1 customer.\n" }
 }
 
-// In each meter the correction empties a different grant, but by then both grants are gone.
-const only_bills_differ: List<Text> = [
-  "2027-01-01 allowance a base 10",
-  "2027-01-01 trial a welcome 10 until 2027-01-20",
-  "2027-01-02 use a one 0 of api",
-  "2027-01-25 use a two 10 of api",
-  "2027-01-26 correct a one 10",
-]
-
 fn expect_bill_difference(log: [Text], table: Str) {
   stdout = """
     a: the holdings never differ.
@@ -62,7 +55,7 @@ fn expect_bill_difference(log: [Text], table: Str) {
     The meters differ on 1 of 1 customer.
 
     """
-  expect run_on([log.join("\n")]) == CommandResult { exit_code: 1, stdout }
+  expect run_on(log) == CommandResult { exit_code: 1, stdout }
 }
 
 test "a difference on one bill is enough, billed or not, first or last" with scenarios {
@@ -88,14 +81,12 @@ test "so is a difference in an adjustment alone" with scenarios {
 
 test "one customer who differs is enough, wherever they come in the log" with scenarios {
   others: List<Text> = ["2027-01-01 use b u 1 of api", "2027-01-26 use c u 1 of api"]
-  result = run_on([(others[..1] + only_bills_differ + others[1..]).join("\n")])
+  result = run_on(others[..1] + only_bills_differ + others[1..])
   expect result.exit_code == 1 and result.stdout.ends_with("differ on 1 of 3 customers.\n")
 }
 
 test "the report says when no usage is needed, and when none was found" with scenarios {
-  var partly_spent = only_bills_differ
-  partly_spent[3] = "2027-01-25 use a two 5 of api"
-  expect run_on([partly_spent.join("\n")]).stdout.contains(
+  expect run_on(corrected_after_expiry(second_use: 5)).stdout.contains(
     "It takes no further usage for the bills to differ, if line 5 is followed by:\n    2027-01-31 month-end\n"
   )
 
@@ -173,7 +164,7 @@ test "a month-end batch corrects every use" with scenarios {
     The meters agree on 1 customer.
 
     """
-  expect run_on([log.join("\n")], "--all") == CommandResult { stdout }
+  expect run_on(log, "--all") == CommandResult { stdout }
 }
 
 test "a pack doesn't pay for excess use that came before it" with scenarios {
@@ -818,7 +809,7 @@ test "nothing is added if the last line's difference is harmless too, or gone" w
     The meters differ on 1 of 1 customer.
 
     """
-  expect run_on([log.join("\n"), later.join("\n")]) == CommandResult { exit_code: 1, stdout }
+  expect run_on(log[..] + later) == CommandResult { exit_code: 1, stdout }
 }
 
 test "a grant can't be for anything" with scenarios {

@@ -25,7 +25,7 @@ test "the old meter draws by kind and then by age, whatever expires first" {
 }
 
 test "an allowance that had run out keeps its age when it's raised" {
-  meter = fed(events_in([
+  meter = old_meter_after(events_in([
     "2027-01-01 allowance a first 10 rollover 4",
     "2027-01-01 allowance a second 10 for search",
     "2027-01-01 allowance a third 10",
@@ -39,7 +39,7 @@ test "an allowance that had run out keeps its age when it's raised" {
 }
 
 test "an extended pack keeps its age, even if it had expired" {
-  meter = fed(events_in([
+  meter = old_meter_after(events_in([
     "2027-01-01 pack a first 10 until 2027-06-30",
     "2027-01-01 pack a second 10 until 2027-01-10",
     "2027-01-01 pack a third 10 until 2027-01-20",
@@ -84,7 +84,7 @@ fn expect_rules_kept(steps: [Step]) {
   }
 }
 
-fn fed(events: [Event]) -> OldAccount {
+fn old_meter_after(events: [Event]) -> OldAccount {
   var meter = OldAccount.open()
   for event in events { _ = meter.apply(event) }
   meter
@@ -159,8 +159,9 @@ fn expect_apart(past: [Step], our_future: [Step], their_future: [Step]) {
   shared_count = events_from(past).size
   ours = events_from(past + our_future)
   theirs = events_from(past + their_future)
-  var meter = fed(ours[..shared_count]), fork = meter.fork()
-  var meter_alone = fed(ours[..shared_count]), fork_alone = fed(ours[..shared_count])
+  var meter = old_meter_after(ours[..shared_count]), fork = meter.fork()
+  var meter_alone = old_meter_after(ours[..shared_count])
+  var fork_alone = old_meter_after(ours[..shared_count])
   for at in shared_count..max(ours.size, theirs.size) {
     if theirs.get(at) is some(event) { expect fork.apply(event) == fork_alone.apply(event) }
     if ours.get(at) is some(event) { expect meter.apply(event) == meter_alone.apply(event) }

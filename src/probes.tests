@@ -1,12 +1,8 @@
 import ./events { Bill, Statement }
-import ./helpers { date }
+import ./helpers { date, pack }
 import ./wallet { Wallet }
 
 const all_features: List<Text> = ["a", "b", "c", "other"]
-
-fn pack(left: Int, features: [Text], last_day: Str = "2027-12-31") -> Grant {
-  Grant { name: "pack", kind: :pack, features, last_day: date(last_day), left }
-}
 
 fn holding(grants: [Grant]) -> Statement {
   Statement { grants, granted: 0, used: 0, expired: 0, due: Bill { excess: 0, adjustment: 0 } }
@@ -22,18 +18,23 @@ fn described(probes: [Probe]) -> List<Text> {
 }
 
 test "units that are tied to a feature show when another is used" {
-  expect described(probes_for([pack(5, ["a"])], [pack(5, [])])) == ["2027-01-05 5 of b"]
-  expect described(probes_for([pack(5, ["a", "b", "c"])], [pack(5, [])]))
+  expect described(probes_for([pack("p", 5, features: ["a"])], [pack("p", 5)]))
+    == ["2027-01-05 5 of b"]
+  expect described(probes_for([pack("p", 5, features: ["a", "b", "c"])], [pack("p", 5)]))
     == ["2027-01-05 5 of other"]
 }
 
 test "units that expire sooner show on the day after, but not before that month" {
-  expect described(probes_for([pack(5, [], "2027-01-20")], [pack(5, [])])) == ["2027-01-21 5 of a"]
-  expect probes_for([pack(5, [], "2027-01-31")], [pack(5, [])]).is_empty()
+  expect described(probes_for([pack("p", 5, "2027-01-20")], [pack("p", 5)]))
+    == ["2027-01-21 5 of a"]
+  expect probes_for([pack("p", 5, "2027-01-31")], [pack("p", 5)]).is_empty()
 }
 
 test "it takes two probes when each feature alone has the same units" {
-  probes = probes_for([pack(1, ["a", "b"]), pack(1, ["c"])], [pack(1, ["a"]), pack(1, ["b", "c"])])
+  probes = probes_for(
+    [pack("p", 1, features: ["a", "b"]), pack("p", 1, features: ["c"])],
+    [pack("p", 1, features: ["a"]), pack("p", 1, features: ["b", "c"])],
+  )
   expect described(probes) == ["2027-01-05 1 of a", "2027-01-05 1 of b"]
 }
 
@@ -58,7 +59,7 @@ fn packs_in(bits: Int) -> List<Grant> {
   ]
   var packs = List<Grant>()
   for bit, features in sets {
-    if ((bits >> bit) & 1) == 1 { packs.push(pack(1, features)) }
+    if ((bits >> bit) & 1) == 1 { packs.push(pack("p", 1, features: features)) }
   }
 
   packs

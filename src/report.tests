@@ -1,10 +1,6 @@
-import ./event_log { EventLog }
+import ./helpers { events_in, outcome_of, report_of }
 
-fn report_on(texts: [Str]) -> Text {
-  var log = EventLog()
-  for text in texts { log.add_line(text) }
-  write(Map.of_pairs([("a", shadow.run(log.customers["a"]))]), shows_all: true)
-}
+fn report_on(texts: [Text]) -> Text { report_of(outcome_of(events_in(texts)), shows_all: true) }
 
 // It takes the words from the report, so it holds whatever the report calls an unlimited grant.
 test "what a report says that a grant pays for means the same in a log, or is refused" {

@@ -3,41 +3,32 @@ import random
 import ./account { Account }
 import ./event_log { EventLog }
 import ./events { Bill, Event, Statement }
-import ./helpers { Step, customer_with, events_from, events_in, many_steps }
+import ./helpers {
+  Step, customer_with, events_from, events_in, many_steps, only_bills_differ, outcome_of, report_of,
+}
 import ./meters { OldMeterFailed }
 import ./old_meter { OldAccount, OldMeter }
-import ./report
-
-fn outcome_of(texts: [Str]) -> Outcome {
-  run(customer_with(events_in(texts)) else panic("the test has a customer"))
-}
 
 test "the first difference is kept, even if the holdings come together again" {
-  outcome = outcome_of([
+  outcome = outcome_of(events_in([
     "2027-01-01 allowance a base 10",
     "2027-01-02 use a one 1 of api",
     "2027-01-03 trial a welcome 10 until 2027-01-20",
     "2027-01-04 use a two 1 of api",
     "2027-01-05 use a three 99 of api",
-  ])
+  ]))
   expect outcome.differences.first()?.entry.line_number == 4
   expect not outcome.closing.holdings_differ() and not outcome.agrees()
 }
 
 test "a correction can change what's owed while the holdings never differ" {
-  outcome = outcome_of([
-    "2027-01-01 allowance a base 10",
-    "2027-01-01 trial a welcome 10 until 2027-01-20",
-    "2027-01-02 use a one 0 of api",
-    "2027-01-25 use a two 10 of api",
-    "2027-01-26 correct a one 10",
-  ])
+  outcome = outcome_of(events_in(only_bills_differ))
   expect outcome.differences.is_empty() and not outcome.agrees()
   expect (outcome.closing.older.due.excess, outcome.closing.newer.due.excess) == (10, 0)
 }
 
 test "a correction changes what an extension gave back, but not the excess in between" {
-  outcome = outcome_of([
+  outcome = outcome_of(events_in([
     "2027-01-01 pack a extra 100 until 2027-01-10",
     "2027-01-02 use a before {each(10, 100)} of api",
     "2027-01-15 use a between 5 of api",
@@ -47,19 +38,19 @@ test "a correction changes what an extension gave back, but not the excess in be
     "2027-02-05 refund a extra",
     "2027-02-06 correct a before 30",
     "2027-02-06 correct a between 8",
-  ])
+  ]))
   expect outcome.agrees()
   expect outcome.closing.newer.due == Bill { excess: 0, adjustment: 3, refunded: 50 }
 }
 
 test "a difference in an expired grant is reported at the line that extends it" {
-  outcome = outcome_of([
+  outcome = outcome_of(events_in([
     "2027-01-01 pack a long 10 until 2027-01-20",
     "2027-01-01 pack a short 10 until 2027-01-10",
     "2027-01-02 use a u 0 of api",
     "2027-01-25 correct a u 4",
     "2027-01-26 extend a short until 2027-01-26",
-  ])
+  ]))
   difference = outcome.differences.first() else panic("the meters drew on different packs")
   expect difference.entry.line_number == 5 and difference.witness is not none
   expect holdings(difference.statements.older) == ["short pack 10"]
@@ -119,7 +110,7 @@ test "a search that runs on for years leaves them alone too" {
   ]
   for number in 0..40 { texts.push("2027-01-03 use a u{number} 1 of search") }
   texts.append(["2027-01-31 month-end", "2027-02-01 correct a u39 2", "2027-02-28 month-end"])
-  expect_untouched_by_search(events_in(texts.map(text => text[..])))
+  expect_untouched_by_search(events_in(texts))
 }
 
 // Now and then, months go by with no line for the customer, who may then revive or correct
@@ -145,13 +136,12 @@ test "quiet months are reported just as if both meters had ended each of them" (
     if meters.statements().holdings_differ() { differing.push(at + 1) }
   }
 
-  outcome = run(customer_with(events) else panic("the test has a customer"))
+  outcome = outcome_of(events)
   expect outcome.differences.first()?.entry.line_number == differing.min()
   expect outcome.last_entry.line_number == events.size and outcome.closing == meters.statements()
 
   shows_all = each(true, false)
-  expect report.write(Map.of_pairs([("a", outcome)]), shows_all)
-    == report.write(Map.of_pairs([("a", Outcome { ..outcome, months })]), shows_all)
+  expect report_of(outcome, shows_all) == report_of(Outcome { ..outcome, months }, shows_all)
 }
 
 // Entries and bills take the memory, and calls to Python the time.
@@ -178,11 +168,11 @@ test "a customer's cost grows with their own lines and their months with an allo
 test "an old meter whose books don't add up isn't believed" {
   due = Bill { excess: 0, adjustment: 0 }
   OldMeter.statement.answer_next(Statement { grants: [], granted: 1, used: 0, expired: 0, due })
-  expect outcome_of(["2027-01-01 allowance a base 1"]) fails OldMeterFailed { .. }
+  expect outcome_of(events_in(["2027-01-01 allowance a base 1"])) fails OldMeterFailed { .. }
 }
 
 test "an old meter that raises an error, or gives no bill, stops the run" {
-  log = ["2027-01-01 use a u 0 of api", "2027-01-31 month-end"]
+  log = events_in(["2027-01-01 use a u 0 of api", "2027-01-31 month-end"])
   OldMeter.apply.answer_next(glue.LibraryError { message: "no journal" })
   expect outcome_of(log) fails OldMeterFailed { reason: "no journal" }
 

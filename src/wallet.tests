@@ -1,8 +1,4 @@
-import ./helpers { date }
-
-fn pack(name: Str, units: Units, last_day: Str, features: [Text] = []) -> Grant {
-  Grant { name, kind: :pack, features, last_day: date(last_day), left: units }
-}
+import ./helpers { date, pack }
 
 fn wallet_with(grants: [Grant]) -> Wallet {
   var wallet = Wallet(date("2027-01-01"))

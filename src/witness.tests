@@ -1,24 +1,22 @@
 import random
 import time { Date }
-import ./helpers { Step, altered_events, customer_with, date, events_from, events_in, many_steps }
+import ./helpers {
+  Step, altered_events, corrected_after_expiry, customer_with, date, events_from, events_in,
+  many_steps, outcome_of, report_of,
+}
 import ./lines
 import ./meters { Statements }
 import ./old_meter { OldMeter }
-import ./report
-import ./shadow { Outcome }
+import ./shadow
 
-fn outcome_of(events: [Event]) -> Outcome {
-  shadow.run(customer_with(events) else panic("the test has a customer"))
-}
-
-fn fed(events: [Event]) -> Meters {
+fn both_meters_after(events: [Event]) -> Meters {
   var meters = Meters.open(events[0].day)
   for event in events { _ = meters.apply(event) }
   meters
 }
 
 // The further lines, and then each meter's excess on the last bill.
-fn found_for(texts: [Str]) -> List<Text> { found_in(events_in(texts)) }
+fn found_for(texts: [Text]) -> List<Text> { found_in(events_in(texts)) }
 
 fn found_in(events: [Event]) -> List<Text> {
   difference = outcome_of(events).differences.first() else return ["no difference"]
@@ -65,13 +63,8 @@ test "a difference that the rollover cap would wipe out shows after the allowanc
 }
 
 test "no usage is added when a correction has made the bills differ already" {
-  expect found_for([
-    "2027-01-01 allowance a base 10",
-    "2027-01-01 trial a welcome 10 until 2027-01-20",
-    "2027-01-02 use a one 0 of api",
-    "2027-01-25 use a two 5 of api",
-    "2027-01-26 correct a one 10",
-  ]) == ["2027-01-31 month-end", "old 5, new 0"]
+  expect found_for(corrected_after_expiry(second_use: 5))
+    == ["2027-01-31 month-end", "old 5, new 0"]
 }
 
 test "a probe that's too large for one line takes two" {
@@ -189,7 +182,7 @@ test "so does one between grants that an extension has made alike" {
 
 // This late in the calendar, grants can be alike for every bill though none has been altered.
 test "a use that empties a differing grant is preferred only if some line alters a grant" {
-  log = [
+  log: List<Text> = [
     "9999-11-01 allowance a base 3 rollover 3",
     "9999-11-01 trial a wide 2 until 9999-12-31 for x,y",
     "9999-11-01 pack a extra 6 until 9999-11-30",
@@ -265,7 +258,7 @@ fn alters_a_grant(step: Step) -> Bool {
 // units for the same features until the same days, before the month's end and after it.
 fn expect_made_alike(events: [Event]) {
   expect events.any(event => event.action is :change(_) | :cancel(_) | :refund(_) | :extend(_))
-  expect_alike_through_month_end(fed(events))
+  expect_alike_through_month_end(both_meters_after(events))
 }
 
 fn expect_alike_through_month_end(take meters: Meters) {
@@ -313,7 +306,7 @@ test "the search only gives up if no usage in the line's month could show on a b
   for _ in 0..40 {
     events = altered_events(edit rng, ["2027-01-31", "2027-02-28", "2027-02-28", "2027-02-28"])
     if not gives_up_on(events) { continue }
-    var meters = fed(events)
+    var meters = both_meters_after(events)
     expect_no_use_shows(meters, features)
 
     // Nor could several uses, of different features on different days.
@@ -331,7 +324,7 @@ test "with allowances of any units and caps, nor could any in the next month" (s
     (units, caps) = (List.filled_by(3, _ => rng.below(9)), List.filled_by(3, _ => rng.below(12)))
     events = with_three_allowances(units, caps, pack: rng.below(9), corrected: rng.below(9))
     if not gives_up_on(events) { continue }
-    var meters = fed(events)
+    var meters = both_meters_after(events)
     expect_no_use_shows(meters, ["api"])
     _ = meters.apply(Event { day: date("2027-01-31"), action: :end_month })
     expect_no_use_shows(meters, ["api"])
@@ -344,18 +337,19 @@ fn suggested_in(text: Str, events: [Event]) -> (List<Event>, List<Str>)? {
   from = try rows.find_where(row => row.ends_with("with:") or row.ends_with("followed by:"))
   until = try rows.find_where(row => row.contains("The bill would then be"))
   line_number = try rows[from].words().filter_map(word => word.to_int()).first()
-  (events[..line_number] + events_in(rows[from + 1..until]), rows[until + 2].words().list())
+  added = events_in(rows[from + 1..until])
+  (events[..line_number] + added, rows[until + 2].words().list())
 }
 
 fn expect_honest_report(events: [Event], shows_all: Bool) {
   outcome = outcome_of(events)
-  text = report.write(Map.of_pairs([("a", outcome)]), shows_all)
+  text = report_of(outcome, shows_all)
   if suggested_in(text, events) is some((continued, row)) {
     billed = outcome_of(continued).months.last() else panic("a suggestion ends a month")
     expect billed.bills.differ() and row[0] == "{billed.month}"
     expect row[1] == "{billed.bills.older.excess}" and row.has("{billed.bills.newer.excess}")
   } else if outcome.closing.holdings_differ() {
-    expect_no_use_shows(fed(events), ["api", "export", "search", "other"])
+    expect_no_use_shows(both_meters_after(events), ["api", "export", "search", "other"])
   }
 }
 
@@ -385,7 +379,7 @@ test "a search costs little more than the lines that it suggests, however long g
   for _ in 0..20 {
     events = altered_events(edit rng, last_days)
     customer = customer_with(events) else panic("the test has a customer")
-    meters = fed(events)
+    meters = both_meters_after(events)
     (calls, forks) = (calls_to_python(), OldMeter.fork.calls.size)
     suggested = find(meters, customer)?.events.size else 0
     expect calls_to_python() - calls <= suggested + 6
