@@ -184,7 +184,9 @@ test "an account agrees with a model that spends one unit at a time" (steps: Lis
   expect_same_as_model(steps)
 }
 
-test "it does in a long log too" (seed: u64) { expect_same_as_model(many_steps(seed)) }
+test "an account agrees with the unit-by-unit model in a long log" (seed: u64) {
+  expect_same_as_model(many_steps(seed))
+}
 
 fn expect_same_as_model(steps: [Step]) {
   events = events_from(steps)

@@ -29,12 +29,12 @@ test "a log with no customers is refused" with scenarios {
   })
 }
 
-test "its bad line is reported instead, if it has one" with scenarios {
+test "in a log with no customers, a bad line is reported first" with scenarios {
   expect run_on(["# usage export", "2027-01-30 month-end"])
     == CommandResult { exit_code: 2, stderr: "allowance: line 2: this month ends on 2027-01-31\n" }
 }
 
-test "any one customer's line is enough" with scenarios {
+test "a log with any one customer's line gets a verdict" with scenarios {
   line = each(
     "2027-02-05 use acme u1 0 of api",
     "2027-02-05 allowance acme base 0",
@@ -58,7 +58,7 @@ fn expect_bill_difference(log: [Text], table: Str) {
   expect run_on(log) == CommandResult { exit_code: 1, stdout }
 }
 
-test "a difference on one bill is enough, billed or not, first or last" with scenarios {
+test "the meters differ if one bill does, billed or not, first or last" with scenarios {
   expect_bill_difference(only_bills_differ, """
         month           old  new
         not billed yet   10    0
@@ -71,7 +71,7 @@ test "a difference on one bill is enough, billed or not, first or last" with sce
     """)
 }
 
-test "so is a difference in an adjustment alone" with scenarios {
+test "the meters differ if only an adjustment does" with scenarios {
   late: List<Text> = ["2027-01-31 month-end", "2027-02-01 correct a one 10", "2027-02-28 month-end"]
   expect_bill_difference(only_bills_differ[..4] + late, """
         month                           old  new
@@ -79,7 +79,7 @@ test "so is a difference in an adjustment alone" with scenarios {
     """)
 }
 
-test "one customer who differs is enough, wherever they come in the log" with scenarios {
+test "the meters differ if one customer does, wherever they come in the log" with scenarios {
   others: List<Text> = ["2027-01-01 use b u 1 of api", "2027-01-26 use c u 1 of api"]
   result = run_on(others[..1] + only_bills_differ + others[1..])
   expect result.exit_code == 1 and result.stdout.ends_with("differ on 1 of 3 customers.\n")
@@ -254,7 +254,7 @@ const example: [u8] = embed "../examples/two_months.log"
 const example_report: [u8] = embed "../examples/two_months.out"
 const example_report_of_all: [u8] = embed "../examples/two_months.all.out"
 
-test "the example's reports" with scenarios {
+test "the two-month example gives its saved reports" with scenarios {
   log = example.utf8_lossy()
   expect run_on([log]) == CommandResult { exit_code: 1, stdout: example_report.utf8_lossy() }
   expect run_on([log], "--all")
@@ -782,7 +782,7 @@ test "the second search may start from a month end" with scenarios {
   expect run_on(log) == CommandResult { exit_code: 1, stdout }
 }
 
-test "nothing is added if the last line's difference is harmless too, or gone" with scenarios {
+test "a last line's difference isn't reported if it's also harmless, or is gone" with scenarios {
   log = [
     "2027-01-01 pack a p1 100 until 2027-12-31",
     "2027-01-01 pack a p2 100 until 2027-06-30",
@@ -823,7 +823,7 @@ test "a grant can't be for anything" with scenarios {
     == CommandResult { exit_code: 2, stderr }
 }
 
-test "it can be for Anything, and a use can be of anything" with scenarios {
+test "a grant can be for Anything, and a use can be of anything" with scenarios {
   log = [
     "2027-01-01 allowance a base 100",
     "2027-01-01 trial a t 50 until 2027-01-20 for Anything",

@@ -24,7 +24,7 @@ test "the old meter draws by kind and then by age, whatever expires first" {
     == ["older 7", "newer 10"]
 }
 
-test "an allowance that had run out keeps its age when it's raised" {
+test "in the old meter, an allowance that had run out keeps its age when it's raised" {
   meter = old_meter_after(events_in([
     "2027-01-01 allowance a first 10 rollover 4",
     "2027-01-01 allowance a second 10 for search",
@@ -38,7 +38,7 @@ test "an allowance that had run out keeps its age when it's raised" {
     == ["second 10", "third 5", "fourth 8", "first 4"]
 }
 
-test "an extended pack keeps its age, even if it had expired" {
+test "in the old meter, an extended pack keeps its age, even if it had expired" {
   meter = old_meter_after(events_in([
     "2027-01-01 pack a first 10 until 2027-06-30",
     "2027-01-01 pack a second 10 until 2027-01-10",
@@ -56,7 +56,11 @@ test "the old meter loses no unit, and charges no excess beside an eligible gran
   expect_rules_kept(steps)
 }
 
-test "nor does it in a long log" (seed: u64) { expect_rules_kept(many_steps(seed)) }
+test "in a long log, the old meter loses no unit and charges no excess beside an eligible grant" (
+  seed: u64,
+) {
+  expect_rules_kept(many_steps(seed))
+}
 
 fn expect_rules_kept(steps: [Step]) {
   var meter = OldAccount.open()
@@ -131,7 +135,9 @@ test "after corrections, the old meter has what the right numbers would have giv
   expect held_and_owed(events) == held_and_owed(recorded_rightly(events))
 }
 
-test "it has after each correction of a long, quiet history too" (seed: u64) {
+test "each correction of a quiet history gives the old meter what the right number would" (
+  seed: u64,
+) {
   events = events_from(quiet_steps(seed))
   var meter = OldAccount.open(), bills = List<Bill>()
   for at, event in events {
@@ -151,7 +157,7 @@ test "a meter and its fork each act as if the other weren't there" (seed: u64) {
   expect_apart(past, many_steps(seed +% 1)[..100], many_steps(seed +% 2)[..100])
 }
 
-test "they do in a quiet history too" (seed: u64) {
+test "a meter and its fork stay apart in a long, quiet history" (seed: u64) {
   expect_apart(quiet_steps(seed), quiet_steps(seed +% 1)[160..], quiet_steps(seed +% 2)[160..])
 }
 
@@ -231,7 +237,7 @@ test "the two meters differ in nothing but their choice of grant" (steps: List<S
   expect_agreement(steps)
 }
 
-test "they still agree when corrections reach back past each meter's checkpoints" {
+test "with no choice of grant, the meters agree when corrections reach past their checkpoints" {
   var steps: List<Step> = [:subscribe(9, Scope { api: true, export: false, search: false }, 5)]
   for round in 0..60 {
     steps.append([:use(0, :api), :end_month, :use(round % 2, :api), :use(1, :search)])

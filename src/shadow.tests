@@ -101,7 +101,7 @@ test "the search leaves the log's own bills alone" (seed: u64) {
 
 // It takes three years of month ends to show this difference, so the search turns a page of its
 // journal. The log then turns that page too, and corrects a use that's on it.
-test "a search that runs on for years leaves them alone too" {
+test "a search that runs on for years leaves the log's own bills alone" {
   var texts: List<Text> = [
     "2027-01-01 allowance a base 10 for search",
     "2027-01-01 pack a long 10 until 2035-12-31",

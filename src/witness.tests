@@ -146,7 +146,7 @@ fn found_after_canceling(trial_units: Units) -> List<Text> {
   ])
 }
 
-test "a difference between grants that are now alike shows only by way of a third" {
+test "a difference between grants that a cancellation made alike shows only by way of a third" {
   expect found_after_canceling(trial_units: 0) == ["not found"]
   expect found_after_canceling(trial_units: 5) == [
     "2027-01-04 use a probe-1 10 of api",
@@ -170,7 +170,7 @@ fn found_after_extending(middle_units: Units) -> List<Text> {
   ])
 }
 
-test "so does one between grants that an extension has made alike" {
+test "a difference between grants that an extension made alike shows only by way of a third" {
   expect found_after_extending(middle_units: 0) == ["not found"]
   expect found_after_extending(middle_units: 5) == [
     "2027-01-04 use a probe-1 10 of api",
@@ -213,7 +213,7 @@ test "a difference shows if only one meter is brought below another allowance's 
     and outcome_of(events + found.events).months.last()?.bills == found.bills
 }
 
-test "with caps that keep every unit, it shows once they've rolled over" {
+test "a difference under caps that keep every unit shows once the units have rolled over" {
   events = with_three_allowances([100, 50, 40], caps: [100, 50, 40], pack: 50, corrected: 10)
   expect found_in(events) == [
     "2027-01-31 month-end",
@@ -231,7 +231,7 @@ test "each difference gets further lines, which as a log give the bills that wer
   expect_true_witness(steps)
 }
 
-test "so does a difference that comes late in a long log" (seed: u64) {
+test "a difference late in a long log gets lines that give the reported bills" (seed: u64) {
   // Uses of nothing let grants pile up before the meters have a choice to make.
   var steps = many_steps(seed)
   for edit step in steps[..80] {
@@ -318,7 +318,9 @@ test "the search only gives up if no usage in the line's month could show on a b
   }
 }
 
-test "with allowances of any units and caps, nor could any in the next month" (seed: u64) {
+test "with three allowances, the search only gives up if no usage next month could show" (
+  seed: u64,
+) {
   var rng = random.new(seed)
   for _ in 0..20 {
     (units, caps) = (List.filled_by(3, _ => rng.below(9)), List.filled_by(3, _ => rng.below(12)))
