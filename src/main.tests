@@ -1,4 +1,5 @@
-// These tests run the real main, with the real Python, on a simulated machine.
+// These tests run the real main, with the real Python, on a simulated machine. They cover how
+// it's run and which logs it refuses. Those in end_to_end/ cover its reports, by subject.
 import glue
 import server/scenarios { CommandResult, run_command }
 import ./old_meter { OldMeter }
@@ -12,6 +13,36 @@ pub fn run_on<Line: Shown>(log: [Line], options: Str = "") -> CommandResult {
 
   result
 }
+
+// Running the command
+
+test "the log may come on standard input, and a missing one is an error" with scenarios {
+  scenarios.run(main, autostart: false, () => {
+    expect run_command(each("", "-"), input: "2027-01-02 use a u 9 of api\r\n").stdout
+      == "The meters agree on 1 customer.\n"
+    expect run_command("x")
+      == CommandResult { exit_code: 2, stderr: "allowance: \"x\": no such file or folder\n" }
+  })
+}
+
+test "an old meter that fails gives no verdict" with scenarios {
+  OldMeter.apply.answer_next(glue.LibraryError { message: "no journal" })
+  expect run_on(["2027-01-01 allowance a base 5"])
+    == CommandResult { exit_code: 3, stderr: "allowance: the old meter failed on a: no journal\n" }
+}
+
+const example: [u8] = embed "../examples/two_months.log"
+const example_report: [u8] = embed "../examples/two_months.out"
+const example_report_of_all: [u8] = embed "../examples/two_months.all.out"
+
+test "the two-month example gives its saved reports" with scenarios {
+  log = example.utf8_lossy()
+  expect run_on([log]) == CommandResult { exit_code: 1, stdout: example_report.utf8_lossy() }
+  expect run_on([log], "--all")
+    == CommandResult { exit_code: 1, stdout: example_report_of_all.utf8_lossy() }
+}
+
+// Logs with no customers
 
 test "a log with no customers is refused" with scenarios {
   log = each("", "# usage export for January\n\n", "2027-01-31 month-end\n2027-02-28 month-end\n")
@@ -39,37 +70,13 @@ test "a log with any one customer's line gets a verdict" with scenarios {
     == CommandResult { stdout: "The meters agree on 1 customer.\n" }
 }
 
+// Bad lines
+
 test "a bad line is named, and nothing is reported" with scenarios {
   expect run_on(["# A note", "2027-01-02 correct a u 9"]) == CommandResult {
     exit_code: 2,
     stderr: "allowance: line 2: this customer has no earlier use named \"u\"\n",
   }
-}
-
-test "an old meter that fails gives no verdict" with scenarios {
-  OldMeter.apply.answer_next(glue.LibraryError { message: "no journal" })
-  expect run_on(["2027-01-01 allowance a base 5"])
-    == CommandResult { exit_code: 3, stderr: "allowance: the old meter failed on a: no journal\n" }
-}
-
-test "the log may come on standard input, and a missing one is an error" with scenarios {
-  scenarios.run(main, autostart: false, () => {
-    expect run_command(each("", "-"), input: "2027-01-02 use a u 9 of api\r\n").stdout
-      == "The meters agree on 1 customer.\n"
-    expect run_command("x")
-      == CommandResult { exit_code: 2, stderr: "allowance: \"x\": no such file or folder\n" }
-  })
-}
-
-const example: [u8] = embed "../examples/two_months.log"
-const example_report: [u8] = embed "../examples/two_months.out"
-const example_report_of_all: [u8] = embed "../examples/two_months.all.out"
-
-test "the two-month example gives its saved reports" with scenarios {
-  log = example.utf8_lossy()
-  expect run_on([log]) == CommandResult { exit_code: 1, stdout: example_report.utf8_lossy() }
-  expect run_on([log], "--all")
-    == CommandResult { exit_code: 1, stdout: example_report_of_all.utf8_lossy() }
 }
 
 test "a log whose lines end in CR isn't taken for one long comment" with scenarios {
@@ -91,12 +98,15 @@ test "a no-break space after a feature doesn't make it another feature" with sce
     }
 }
 
-test "an allowance can't be refunded" with scenarios {
-  expect run_on(["2027-01-01 allowance acme base 100", "2027-01-05 refund acme base"])
-    == CommandResult {
-      exit_code: 2,
-      stderr: "allowance: line 2: only a pack can be refunded, and not the allowance \"base\"\n",
-    }
+test "a grant can't be for anything" with scenarios {
+  line = each(
+    "2027-01-01 trial a t 50 until 2027-01-20 for anything",
+    "2027-01-01 allowance a more 100 rollover 20 for api,anything",
+  )
+  stderr = "allowance: line 2: \"anything\" can't be listed as a feature, "
+    + "so leave \"for\" out if the grant pays for any\n"
+  expect run_on(["2027-01-01 allowance a base 100", line, "2027-01-02 use a u 30 of api"])
+    == CommandResult { exit_code: 2, stderr }
 }
 
 test "a canceled allowance can't be changed" with scenarios {
@@ -109,21 +119,18 @@ test "a canceled allowance can't be changed" with scenarios {
   expect run_on(log) == CommandResult { exit_code: 2, stderr }
 }
 
+test "an allowance can't be refunded" with scenarios {
+  expect run_on(["2027-01-01 allowance acme base 100", "2027-01-05 refund acme base"])
+    == CommandResult {
+      exit_code: 2,
+      stderr: "allowance: line 2: only a pack can be refunded, and not the allowance \"base\"\n",
+    }
+}
+
 test "an allowance can't be extended" with scenarios {
   log = ["2027-01-01 allowance acme base 100", "2027-01-08 extend acme base until 2027-02-15"]
   stderr =
     "allowance: line 2: only a trial or a pack can be extended, and not the allowance \"base\"\n"
-  expect run_on(log) == CommandResult { exit_code: 2, stderr }
-}
-
-test "an extension has to add a day" with scenarios {
-  log = [
-    "2027-01-01 trial acme welcome 50 until 2027-01-14",
-    "2027-01-08 extend acme welcome until 2027-01-28",
-    "2027-01-09 extend acme welcome until 2027-01-28",
-  ]
-  stderr = "allowance: line 3: \"welcome\" can't be extended until 2027-01-28, "
-    + "since its last day is already 2027-01-28\n"
   expect run_on(log) == CommandResult { exit_code: 2, stderr }
 }
 
@@ -137,13 +144,13 @@ test "a refunded pack can't be extended" with scenarios {
   expect run_on(log) == CommandResult { exit_code: 2, stderr }
 }
 
-test "a grant can't be for anything" with scenarios {
-  line = each(
-    "2027-01-01 trial a t 50 until 2027-01-20 for anything",
-    "2027-01-01 allowance a more 100 rollover 20 for api,anything",
-  )
-  stderr = "allowance: line 2: \"anything\" can't be listed as a feature, "
-    + "so leave \"for\" out if the grant pays for any\n"
-  expect run_on(["2027-01-01 allowance a base 100", line, "2027-01-02 use a u 30 of api"])
-    == CommandResult { exit_code: 2, stderr }
+test "an extension has to add a day" with scenarios {
+  log = [
+    "2027-01-01 trial acme welcome 50 until 2027-01-14",
+    "2027-01-08 extend acme welcome until 2027-01-28",
+    "2027-01-09 extend acme welcome until 2027-01-28",
+  ]
+  stderr = "allowance: line 3: \"welcome\" can't be extended until 2027-01-28, "
+    + "since its last day is already 2027-01-28\n"
+  expect run_on(log) == CommandResult { exit_code: 2, stderr }
 }

@@ -4,6 +4,14 @@ import ./events { Usage }
 import ./grants { Grant }
 import ./helpers { Scope, Step, date, events_from, events_in, many_steps, quiet_steps }
 
+fn old_meter_after(events: [Event]) -> OldAccount {
+  var meter = OldAccount.open()
+  for event in events { _ = meter.apply(event) }
+  meter
+}
+
+// The paying order
+
 test "the old meter draws by kind and then by age, whatever expires first" {
   var meter = OldAccount.open()
   for event in events_in([
@@ -50,6 +58,8 @@ test "in the old meter, an extended pack keeps its age, even if it had expired" 
     == ["welcome", "first", "second", "third"]
 }
 
+// The books
+
 test "the old meter loses no unit, and charges no excess beside an eligible grant" (
   steps: List<Step>,
 ) {
@@ -88,11 +98,7 @@ fn expect_rules_kept(steps: [Step]) {
   }
 }
 
-fn old_meter_after(events: [Event]) -> OldAccount {
-  var meter = OldAccount.open()
-  for event in events { _ = meter.apply(event) }
-  meter
-}
+// Corrections
 
 // The log as it would be if each use had been recorded rightly, and so never corrected.
 fn recorded_rightly(events: [Event]) -> List<Event> {
@@ -150,6 +156,8 @@ test "each correction of a quiet history gives the old meter what the right numb
   }
 }
 
+// Forks
+
 // Stet can't see into Python's objects, so only a test can show that a copy shares none of them.
 // The two futures give the same names to different uses, and both correct the past that they share.
 test "a meter and its fork each act as if the other weren't there" (seed: u64) {
@@ -175,6 +183,8 @@ fn expect_apart(past: [Step], our_future: [Step], their_future: [Step]) {
     expect fork.statement() == fork_alone.statement()
   }
 }
+
+// Both meters
 
 test "in both meters, an allowance gives the most units in force in each month" (seed: u64) {
   // With no other grants and no uses, all that an allowance has given this month is still there.

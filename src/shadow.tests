@@ -9,6 +9,8 @@ import ./helpers {
 import ./meters { OldMeterFailed }
 import ./old_meter { OldAccount, OldMeter }
 
+// Which difference is noted
+
 test "the first difference is kept, even if the holdings come together again" {
   outcome = outcome_of(events_in([
     "2027-01-01 allowance a base 10",
@@ -78,6 +80,8 @@ test "the difference is at the first line after which the meters hold different 
   expect run(customer).differences.first()?.entry.line_number == differing.min()
 }
 
+// Searching changes nothing else
+
 // Whatever the search tried, the log's own bills and holdings are those of meters that only saw it.
 fn expect_untouched_by_search(events: [Event]) {
   customer = customer_with(events) else return
@@ -112,6 +116,8 @@ test "a search that runs on for years leaves the log's own bills alone" {
   texts.append(["2027-01-31 month-end", "2027-02-01 correct a u39 2", "2027-02-28 month-end"])
   expect_untouched_by_search(events_in(texts))
 }
+
+// Quiet months
 
 // Now and then, months go by with no line for the customer, who may then revive or correct
 // anything.
@@ -164,6 +170,8 @@ test "a customer's cost grows with their own lines and their months with an allo
   suggested = outcome.differences.last()?.witness?.events.size else 0
   expect OldMeter.apply.calls.size <= allowed + suggested + 2
 }
+
+// Meters that fail
 
 test "an old meter whose books don't add up isn't believed" {
   due = Bill { excess: 0, adjustment: 0 }

@@ -25,6 +25,8 @@ fn found_in(events: [Event]) -> List<Text> {
     + ["old {witness.bills.older.excess}, new {witness.bills.newer.excess}"]
 }
 
+// The usage that's suggested
+
 test "a difference between packs shows once the sooner one has expired" {
   expect found_for([
     "2027-01-01 pack a long 10 until 2027-12-31",
@@ -83,35 +85,6 @@ test "a probe that's too large for one line takes two" {
     ]
 }
 
-test "nothing is found if it could only show on a bill after the calendar's end" {
-  expect found_for([
-    "9999-10-01 pack a long 10 until 9999-12-31",
-    "9999-10-01 pack a short 10 until 9999-12-15",
-    "9999-10-02 use a u 4 of api",
-  ]) == ["not found"]
-}
-
-test "nothing is found if different units roll over into the calendar's last month" {
-  expect found_for([
-    "9999-11-01 allowance a capped 1 rollover 1 for api",
-    "9999-11-01 pack a extra 3 until 9999-12-31",
-    "9999-11-01 allowance a plain 4 for api",
-    "9999-11-01 use a u 4 of api",
-  ]) == ["not found"]
-}
-
-test "a difference that can only show at a distant expiry is found, with every month end" {
-  found = found_for([
-    "2027-01-01 allowance a base 100",
-    "2027-01-01 pack a endless 10 until 9999-12-31",
-    "2027-01-01 pack a distant 10 until 2127-01-15",
-    "2027-01-02 use a u 104 of api",
-  ])
-  expect found.size == 1200 + 3 and found[..1200].all(line => line.ends_with("month-end"))
-  expect found[1200..]
-    == ["2127-01-16 use a probe-1 110 of api", "2127-01-31 month-end", "old 4, new 0"]
-}
-
 test "the search keeps the terms in force at its line, and not earlier or later ones" {
   expect found_for([
     "2027-01-01 allowance a base 100",
@@ -131,6 +104,8 @@ test "the search keeps the terms in force at its line, and not earlier or later 
       "old 4, new 0",
     ]
 }
+
+// Grants that are alike
 
 // The new meter spared the allowance for a rollover that it then lost. Both grants now end
 // together.
@@ -224,6 +199,39 @@ test "a difference under caps that keep every unit shows once the units have rol
     "old 100, new 0",
   ]
 }
+
+// Distant days
+
+test "nothing is found if it could only show on a bill after the calendar's end" {
+  expect found_for([
+    "9999-10-01 pack a long 10 until 9999-12-31",
+    "9999-10-01 pack a short 10 until 9999-12-15",
+    "9999-10-02 use a u 4 of api",
+  ]) == ["not found"]
+}
+
+test "nothing is found if different units roll over into the calendar's last month" {
+  expect found_for([
+    "9999-11-01 allowance a capped 1 rollover 1 for api",
+    "9999-11-01 pack a extra 3 until 9999-12-31",
+    "9999-11-01 allowance a plain 4 for api",
+    "9999-11-01 use a u 4 of api",
+  ]) == ["not found"]
+}
+
+test "a difference that can only show at a distant expiry is found, with every month end" {
+  found = found_for([
+    "2027-01-01 allowance a base 100",
+    "2027-01-01 pack a endless 10 until 9999-12-31",
+    "2027-01-01 pack a distant 10 until 2127-01-15",
+    "2027-01-02 use a u 104 of api",
+  ])
+  expect found.size == 1200 + 3 and found[..1200].all(line => line.ends_with("month-end"))
+  expect found[1200..]
+    == ["2127-01-16 use a probe-1 110 of api", "2127-01-31 month-end", "old 4, new 0"]
+}
+
+// Random logs: what's found is true, and nothing is missed
 
 test "each difference gets further lines, which as a log give the bills that were reported" (
   steps: List<Step>,
@@ -368,6 +376,8 @@ test "after a harmless difference, a report suggests true usage if the log's end
     }
   }
 }
+
+// What a search costs
 
 fn calls_to_python() -> Int { OldMeter.apply.calls.size + OldMeter.statement.calls.size }
 
