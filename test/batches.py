@@ -1,11 +1,10 @@
 #!/usr/bin/env python3
 """Runs the built program, $PROGRAM, on large batches of corrections, and checks its bills and speed."""
-import os
 import random
 import re
-import subprocess
-import time
 from datetime import date, timedelta
+
+from harness import run, run_in_time
 
 FEATURES = ["api", "search", "export"]
 
@@ -46,8 +45,8 @@ def random_batch(seed, order):
     return recorded + [f"{today} correct acme u{n} {units}" for n, units in corrected.items()], right
 
 
-def with_altered_grants(lines, uses):
-    """Spreads a few changes, a cancellation and a refund among a month-end batch's uses."""
+def with_four_alterations(lines, uses):
+    """Spreads two changes, a cancellation and a refund among a month-end batch's uses."""
     lines = list(lines)
     added = [f"change acme base {uses * 3 // 2} rollover 9", "change acme base 5", "refund acme extra", "cancel acme base"]
     for number, line in enumerate(added, 1):
@@ -61,18 +60,10 @@ def closing_books(report):
     return re.search(r"this customer's last:\n(.*)\nThe meters", report, re.S)[1]
 
 
-def run(lines):
-    """Returns the full report, and the seconds that it took."""
-    started = time.monotonic()
-    done = subprocess.run([os.environ["PROGRAM"], "--all"], input="\n".join(lines), capture_output=True, text=True)
-    assert done.returncode == int("The meters differ" in done.stdout) and not done.stderr, done
-    return done.stdout, time.monotonic() - started
-
-
 def allowed_seconds(lines):
     """Times an ordinary log, so that the limit follows the machine's speed and its present load."""
     ordinary = month_end_batch(50_000, 0)
-    _, seconds = run(ordinary)
+    _, seconds = run(ordinary, "--all")
     used_at, replayed = {}, 0
     for at, words in enumerate(map(str.split, lines)):
         if words[1] == "use":
@@ -82,27 +73,18 @@ def allowed_seconds(lines):
     return seconds / len(ordinary) * (len(lines) + replayed / LINES_REPLAYED_PER_LINE)
 
 
-def run_in_time(title, lines, limit=allowed_seconds):
-    """Returns the report. The best of three times counts, since other scripts share the machine."""
-    for _ in range(3):
-        allowed = limit(lines)
-        report, seconds = run(lines)
-        print(f"{title}: {seconds:.1f} s of {allowed:.1f} s allowed")
-        if seconds <= allowed:
-            return report
-    raise AssertionError(f"{title}: too slow")
-
-
 for uses, corrections, bill in [(3000, 3000, 2000), (50_000, 500, 74_500)]:
     batch = month_end_batch(uses, corrections)
-    report = run_in_time(f"{corrections} of {uses} uses", batch)
+    report = run_in_time(f"{corrections} of {uses} uses", batch, "--all", limit=lambda: allowed_seconds(batch))
     assert re.search(rf"2027-01 +{bill} +{bill}\n", report), report
     assert report.endswith("The meters agree on 1 customer.\n"), report
 
-    report = run_in_time("with grants altered", with_altered_grants(batch, uses), lambda _: 2 * run(batch)[1])
+    altered = with_four_alterations(batch, uses)
+    report = run_in_time("with grants altered", altered, "--all", limit=lambda: 2 * run(batch, "--all")[1])
     assert "refunded" in report and report.endswith("The meters agree on 1 customer.\n"), report
 
 ORDERS = {"oldest first": sorted, "newest first": lambda uses: sorted(uses, reverse=True), "in no order": list}
 for seed, (title, order) in enumerate(list(ORDERS.items()) * 2):
     recorded, right = random_batch(seed, order)
-    assert closing_books(run_in_time(f"seed {seed}, {title}", recorded)) == closing_books(run(right)[0]), seed
+    report = run_in_time(f"seed {seed}, {title}", recorded, "--all", limit=lambda: allowed_seconds(recorded))
+    assert closing_books(report) == closing_books(run(right, "--all")[0]), seed

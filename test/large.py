@@ -3,16 +3,13 @@
 
 An argument multiplies the sizes, for timing by hand.
 """
-import os
 import random
 import re
-import subprocess
-import sys
-import time
 from collections import Counter
 from datetime import date, timedelta
 
-SCALE = int(sys.argv[1]) if len(sys.argv) > 1 else 1
+from harness import SCALE, run
+
 FEATURES = ["api", "export", "search"]
 
 
@@ -38,7 +35,7 @@ def random_log(seed, customers, days, lines_per_day, grant_share):
     return lines
 
 
-def with_altered_grants(seed, lines):
+def with_random_alterations(seed, lines):
     """Follows about 1 line in 5 with a change, a cancellation or a refund of one of its customer's grants."""
     rng, altered, grants = random.Random(seed), [], {}
     for line in lines:
@@ -79,10 +76,10 @@ def with_extensions(seed, lines):
     return extended
 
 
-def run(lines):
-    done = subprocess.run([os.environ["PROGRAM"]], input="\n".join(lines), capture_output=True, text=True)
-    assert done.returncode == 1 and not done.stderr, (done.returncode, done.stderr)
-    return done.stdout
+def run_to_difference(lines):
+    report, seconds = run(lines)
+    assert "The meters differ" in report, report
+    return report, seconds
 
 
 def holds_alike(section):
@@ -94,9 +91,8 @@ def holds_alike(section):
 
 
 def check(title, lines, alters_grants=False):
-    started = time.monotonic()
-    report = run(lines)
-    print(f"{title}: {len(lines)} lines in {time.monotonic() - started:.1f} s")
+    report, seconds = run_to_difference(lines)
+    print(f"{title}: {len(lines)} lines in {seconds:.1f} s")
 
     sections = [text for text in re.split(r"\n(?=\S)", report) if "first differ" in text]
     searched_again = [text for text in sections if "also differ" in text]
@@ -110,12 +106,12 @@ def check(title, lines, alters_grants=False):
         line_number = re.findall(r"differ after line (\d+)", section)[-1]
         further, bill = re.search(r"(?:with|by):\n(.*)\n  The bill would.*?new\n([^\n]*)", section, re.S).groups()
         own = [line for line in lines[: int(line_number)] if line.split()[2:3] in ([], [customer])]
-        bills = run(own + further.splitlines()).partition("The log's bills that differ")[2]
+        bills = run_to_difference(own + further.splitlines())[0].partition("The log's bills that differ")[2]
         assert bill.split() in [row.split() for row in bills.splitlines()], section
 
 
 check("many customers", random_log(1, 2000 * SCALE, 120, 400 * SCALE, grant_share=0.3))
 check("one busy customer", random_log(2, 1, 360, 10 * SCALE, grant_share=0.01 / SCALE))
 unaltered = random_log(3, 2000 * SCALE, 120, 400 * SCALE, grant_share=0.3)
-check("altered grants", with_altered_grants(3, unaltered), alters_grants=True)
-check("extended grants", with_extensions(4, with_altered_grants(4, unaltered)), alters_grants=True)
+check("altered grants", with_random_alterations(3, unaltered), alters_grants=True)
+check("extended grants", with_extensions(4, with_random_alterations(4, unaltered)), alters_grants=True)

@@ -3,32 +3,9 @@
 
 An argument multiplies the number of customers, for timing by hand.
 """
-import os
-import subprocess
-import sys
-import time
 from datetime import date, timedelta
 
-SCALE = int(sys.argv[1]) if len(sys.argv) > 1 else 1
-
-
-def run(lines):
-    """Returns the report, and the seconds that it took."""
-    started = time.monotonic()
-    done = subprocess.run([os.environ["PROGRAM"]], input="\n".join(lines), capture_output=True, text=True)
-    assert done.returncode == int("The meters differ" in done.stdout) and not done.stderr, done
-    return done.stdout, time.monotonic() - started
-
-
-def run_in_time(title, lines, limit):
-    """Returns the report. The best of three times counts, since other scripts share the machine."""
-    for _ in range(3):
-        allowed = limit()
-        report, seconds = run(lines)
-        print(f"{title}: {seconds:.1f} s of {allowed:.1f} s allowed")
-        if seconds <= allowed:
-            return report
-    raise AssertionError(f"{title}: too slow")
+from harness import SCALE, run, run_in_time
 
 
 def alike_packs(features, last_day):
@@ -55,10 +32,10 @@ def short_trials(months, customers_per_month):
 
 
 for features in [1, 30]:
-    report = run_in_time(f"endless packs, {features} used", alike_packs(features, "9999-12-31"), lambda: 2)
+    report = run_in_time(f"endless packs, {features} used", alike_packs(features, "9999-12-31"), limit=lambda: 2)
     assert "No further usage was found" in report, report
     assert report == run(alike_packs(features, "2028-12-31"))[0].replace("2028", "9999"), report
 
 years, month = short_trials(60, 300 * SCALE), short_trials(1, 18_000 * SCALE)
-report = run_in_time("five years of trials", years, lambda: 3 * run(month)[1])
+report = run_in_time("five years of trials", years, limit=lambda: 3 * run(month)[1])
 assert report == f"The meters agree on {18_000 * SCALE:,} customers.\n", report
