@@ -1,16 +1,64 @@
 # Which Allowance Pays
-Before a billing system switches to new logic for drawing on credit, this command shadows the old
-one. It feeds a log of grants, usage, corrections, plan changes, refunds, extensions and month ends
-to two meters:
+This command is for a billing team that's about to switch to new logic for drawing on customers'
+credit. It shows whose bills could change. You give it a log of the credit that customers were granted
+and what they used, and it feeds that log to two meters:
 
-- **The old meter,** in Python (legacy/meter.py), draws by kind: allowances, rollover, trials, packs.
-- **The new meter,** in Stet (src/wallet.stet), draws from the eligible grant that expires soonest.
+- **The old meter,** in Python (legacy/meter.py), draws on allowances first, then rollover, then trials,
+  then packs.
+- **The new meter,** in Stet (src/wallet.stet), draws on the eligible grant that expires soonest. A grant is
+  eligible for a use if it was given before that use, hasn't expired, and covers its feature.
 
-For each customer, it reports the first line after which the two hold different units. Such a
-difference is usually hidden, since nobody has been charged yet. So it then finds further usage that
-would show it on a bill, and prints that as lines that you can put in place of the rest of the log.
-If it finds none, and the holdings differ after a later line that's the customer's last, it searches
-from there too, and adds those holdings if it finds usage. That line may be a month end.
+A customer's *holdings* are the units left in each of their grants. The command reports the first line
+after which the two meters' holdings differ. Such a difference is usually hidden, since nobody has been
+charged yet, so the command then searches for further usage that would show it on a bill.
+
+## Running it
+This log is in examples/trial.log. A customer has a monthly allowance and a trial for searches, and
+uses 30 units of search.
+
+    2027-01-01 allowance acme base 100
+    2027-01-03 trial acme welcome 50 until 2027-01-20 for search
+    2027-01-05 use acme u1 30 of search
+
+Build the command, which takes Stet and Python 3.11 or later, and run it on that log:
+
+    stet build
+    tmp/main examples/trial.log
+
+It prints this report:
+
+    acme: the holdings first differ after line 3.
+        2027-01-05 use acme u1 30 of search
+
+      grant    kind       pays for  last day    old  new
+      welcome  trial      search    2027-01-20   50   20  *
+      base     allowance  anything  2027-01-31   70  100  *
+
+      This would show on a bill if the log went on from line 3 with:
+        2027-01-05 use acme probe-1 100 of other
+        2027-01-31 month-end
+      The bill would then be, in excess units:
+        month    old  new
+        2027-01   30    0
+
+      No bill in the log differs.
+
+    The meters differ on 1 of 1 customer.
+
+The old meter took the 30 units from the allowance, and the new one took them from the trial. So if the
+customer went on to use 100 units of another feature, only the old meter would charge for 30 of them.
+You can check that by putting the suggested lines after line 3, in place of any later ones.
+
+If no usage is found, and the holdings also differ after the customer's last line, the command searches
+again from there. That line may be a month end. It's only added to the report if usage is found for it.
+Customers are listed in the order in which their holdings parted, and then come any whose bills alone
+differ. There's a [longer log](examples/two_months.log) in examples/ too, with
+[its report](examples/two_months.out).
+
+With no file, the command reads standard input. `--all` adds every customer's bills, closing holdings
+and totals. It exits with 0 if the meters agree, 1 if they differ, 2 for a bad log or command line, and
+3 if a meter fails or crashes, or the report can't be written. It needs the folder main.foreign beside
+it, and exits with 2 without that.
 
 ## Before you switch
 A billing team should expect these, which are all intended:
@@ -29,7 +77,7 @@ A billing team should expect these, which are all intended:
   and the report says that no further usage was found.
 - **A mistyped customer or feature is a new one, with no warning,** and the meters may then agree where
   they would have differed. Names are compared exactly, so `Search` isn't `search`. A soft hyphen or a
-  joiner inside a name makes a new one too, and so does a last line that's cut short.
+  joiner inside a name makes a new one too, and so can a last line that's cut short.
 - **What's left in an expired grant isn't compared unless the grant is extended.** If a correction makes
   the meters differ only in that, they agree until a line extends the grant.
 - **What's due is compared only at month ends and at the log's end.** If one correction makes it differ
@@ -47,34 +95,9 @@ The old meter goes by the last two alone, whenever the grants expire. In both me
 comes from the line that first gave it, and rollover is as old as its allowance. A grant keeps its age
 when it's changed, canceled or extended, even if it had run out or expired.
 
-## Running it
-It takes Python 3.11 or later to build.
-
-    stet build
-    tmp/main examples/two_months.log
-
-The report ([in full](examples/two_months.out)) begins:
-
-    acme: the holdings first differ after line 7.
-        2027-01-05 use acme u1 30 of search
-
-      grant    kind       pays for  last day    old  new
-      welcome  trial      search    2027-01-20   50   20  *
-      base     allowance  anything  2027-01-31   70  100  *
-
-      This would show on a bill if the log went on from line 7 with:
-        2027-01-05 use acme probe-1 100 of api
-        2027-01-31 month-end
-      The bill would then be, in excess units:
-        month    old  new
-        2027-01   30    0
-
-With no file, it reads standard input. `--all` adds every customer's bills, closing holdings and
-totals. It exits with 0 if the meters agree, 1 if they differ, 2 for a bad log or command line, and
-3 if a meter fails or crashes, or the report can't be written. It needs the folder main.foreign beside
-it, and exits with 2 without that.
-
 ## The log
+Each line has one of these forms:
+
     DATE allowance CUSTOMER NAME UNITS [rollover CAP] [for FEATURE,...]
     DATE trial     CUSTOMER NAME UNITS until DATE [for FEATURE,...]
     DATE pack      CUSTOMER NAME UNITS until DATE [for FEATURE,...]
@@ -111,50 +134,29 @@ it, and exits with 2 without that.
 ## What the search can miss
 It finds usage if the meters have different units to spend, now or after an expiry however distant,
 or if any usage in the rest of the line's month could make that so. If they then roll different units
-over, it tries the next month in the same way. So "No further usage was found" still leaves these:
-- **A new difference in a later month.** Meters can part there even if they hold the same today, as
-  when an allowance has rollover beside it, or a pack ends in the middle of that month.
-- **Other kinds of line.** The search adds only uses and month ends. A new grant, a correction, a
-  change, a cancellation, a refund or an extension may still make the difference cost money.
-- **December 9999,** which can't be ended, and so has no bill.
+over, it tries the next month in the same way. So "No further usage was found" doesn't rule these out:
+- **The meters may part again in a later month,** even if they hold the same today, as when an allowance
+  has rollover beside it, or a pack ends in the middle of that month. The search doesn't look for that.
+- **Another kind of line may make the difference cost money.** The search adds only uses and month ends,
+  and never a new grant, a correction, a change, a cancellation, a refund or an extension.
+- **The difference may only show in December 9999,** which can't be ended, and so has no bill.
 
 ## How long it takes
-A million lines take up to about a minute, but the things below can make a log slower. The times are
-from four-core machines, and a slow or busy one can take twice as long, or more.
-
-Each correction replays its customer's lines since the use, and the holdings are compared after each
-one. So a batch's time grows with its uses times its corrections. These are for one customer's month,
-with the corrections spread evenly over it:
-
-| Uses | Corrections | Time | With no corrections |
-|-|-|-|-|
-| 3,000 | 3,000 | 2.5 s | 0.1 s |
-| 50,000 | 500 | 4.6 s | 1.1 s |
-
-A batch takes longer if grants are given, run out or expire every few dozen uses, or if the uses are
-of dozens of features, since the old meter can then replay fewer of them together. Seven changes,
-cancellations and refunds in the month add about a quarter to the first time, and little to the second.
-So do seven extensions.
-
-Each line also costs more the more grants its customer holds. Giving one customer 3,000 packs takes
-up to about 15 seconds.
-
-An extension looks back through its customer's later trials and packs. If one customer has used up
-3,000 packs, extending them all takes 1.5 seconds, and for 10,000 it takes 16. These costs multiply,
-since a correction replays extensions too. Correct the last 100 uses of those 3,000 packs after
-extending them, and the 9,100 lines take up to a minute and a half.
-
-Each customer who differs takes a search, which costs about a line for each line that it suggests,
-with every month end until the difference shows. If all of 333,333 customers differ in packs that last
-a year or two, the million lines take about four minutes and 2.8 GB. With five-year packs, 90,000 lines
-take up to a minute. One difference that only shows in 9999 takes about 3 seconds. A search that finds
-nothing is quick, however long the grants last, but it does copy its customer's history.
-
-A month end costs about a line for each customer who has an allowance, so five years with 300 new ones
-a month take about 25 seconds, for 36,000 lines. It costs next to nothing for a customer who has no
-allowance and no line that month. Five years with 3,000 short trials a month take 21 seconds and 420 MB,
-against 18 seconds and 400 MB in a single month. `--all` prints each customer's every month, which
-makes that 27 seconds and 720 MB.
+A million lines take up to about a minute on a four-core machine. A slow or busy machine can take twice
+as long, or more. These things make a log slower, and they can multiply:
+- **Each correction replays its customer's lines since the use.** Correcting 3,000 of 3,000 uses, or 500
+  of 50,000, takes about five seconds. It takes longer with dozens of features, or with grants that
+  often begin, end or are altered.
+- **Each line costs more the more grants its customer holds.** Giving one customer 3,000 packs takes up
+  to about 15 seconds.
+- **An extension looks back through its customer's ended grants.** Extending 10,000 used-up packs takes
+  up to about 15 seconds. Extending 3,000 and then correcting 100 uses takes up to a minute and a half.
+- **Each customer who differs takes a search,** which copies their history and plays every month until
+  the difference shows. A million lines in which everyone differs take about four minutes and 3 GB. If
+  their packs last five years, 90,000 lines take a minute, and one difference in 9999 takes 3 seconds.
+- **A month end costs about a line for each customer who has an allowance,** and `--all` prints every
+  customer's every month. Five years with 300 new allowances a month take about half a minute. So do five
+  years with 3,000 short trials a month, which need up to about 700 MB.
 
 ## What's proved
 These hold in the new meter at every line, including those that a correction replays.
@@ -186,7 +188,7 @@ src/rules.stet has their exact terms.
   excess so far. The refunds on the bills, issued and due, add up to those of the corrected history.
   A month end leaves nothing due.
 
-And in comparing the meters:
+These hold when the meters are compared:
 - A customer counts as agreeing just when no difference in holdings was noted, the two bills are
   equal at each month end that the meters were fed, and the same is due at the end of the log.
 - Adding a month end to a customer's lines drops at most the month end before it, and only if they had
@@ -196,12 +198,11 @@ And in comparing the meters:
   compared, and count towards the verdict, is only tested.
 
 The proofs leave these out:
-- **Ties.** Which of two grants that expire on the same day pays first isn't proved. So neither is the
-  rule that a changed or extended grant keeps its age.
-- **Bad lines.** Refusing them isn't proved, and that refusal is all that stops a canceled or refunded
-  grant from being extended.
-- **Crashes.** The rules hold if the new meter finishes a line. It isn't proved never to crash.
-- **The Python meter, reading the log, finding further usage and writing the report.**
+- Which of two grants that expire on the same day pays first isn't proved.
+- Refusing bad lines isn't proved, and that refusal is all that stops a canceled or refunded grant from
+  being extended.
+- The rules hold if the new meter finishes a line. It isn't proved never to crash.
+- The Python meter, reading the log, finding further usage and writing the report aren't proved.
 
 ## What's checked as it runs
 - Each statement from Python has to add up in the same way, or the run stops.
@@ -211,21 +212,21 @@ The proofs leave these out:
   that has passed. The log refuses all of these first.
 
 ## What's only tested
-- Which of two grants that expire on the same day pays first, and so that a changed allowance or an
-  extended grant keeps its age. That, and the rest of the new meter, is compared with a model that
-  spends one unit at a time.
-- All of the Python meter: that it loses no unit, that a correction gives what the right number
-  would have, and that it differs from the new one only in its choice of grant.
-- That a large batch of corrections is done in good time (test/batches.py).
-- That a copy of the Python meter shares nothing with it, so the search can't change the log's bills.
-- Reading the log, and that both meters can run every log that's accepted. It's the log that refuses
-  a grant of the wrong kind, or one that's been canceled or refunded, and an extension that adds no day.
-- That both meters are fed each of a customer's lines, that the statements and bills compared are each
-  meter's own, and that the first difference is the one noted.
-- That skipping a customer's quiet months, which have no line and no allowance, gives the same report
-  as ending each in both meters.
-- That neither quiet months nor packs that never end hold a run up (test/waits.py).
-- Writing the report, and the exit code, even if the old meter's process dies.
-- That the search finds usage, from the first difference or the last line, and misses only what's
+- The whole new meter is compared with a model that spends one unit at a time. That covers which of two
+  grants that expire on the same day pays first, even after a change or an extension.
+- The Python meter is tested to lose no unit, to give after a correction what the right number would
+  have, and to differ from the new meter only in its choice of grant.
+- A copy of the Python meter is tested to share nothing with it, so the search can't change the log's bills.
+- Reading the log is tested, and so is that both meters can run every log that's accepted. It's the log
+  that refuses a grant of the wrong kind, or one that's been canceled or refunded, and an extension that
+  adds no day.
+- Tests check that both meters are fed each of a customer's lines, that the statements and bills compared
+  are each meter's own, and that the first difference is the one noted.
+- A customer's quiet months, which have no line and no allowance, are skipped. Tests check that this gives
+  the same report as ending each of them in both meters.
+- The search is tested to find usage, from the first difference or the last line, and to miss only what's
   listed above. Where it finds none in the tests' small random logs, they try every use that the day
   allows. What it finds isn't always the least that would do.
+- The report is tested, including the one above, and so is the exit code, even if the old meter's process dies.
+- Scripts check that a large batch of corrections is done in good time (test/batches.py), and that neither
+  quiet months nor packs that never end hold a run up (test/waits.py).

@@ -42,6 +42,20 @@ test "the two-month example gives its saved reports" with scenarios {
     == CommandResult { exit_code: 1, stdout: example_report_of_all.utf8_lossy() }
 }
 
+const readme: [u8] = embed "../README.md"
+const readme_log: [u8] = embed "../examples/trial.log"
+
+fn as_code_block(text: Str) -> Text {
+  text.lines().map(line => if line.is_empty() { "\n" } else { "    {line}\n" }).join("")
+}
+
+test "README.md shows its example's whole log and whole report" with scenarios {
+  log = readme_log.utf8_lossy()
+  result = run_on([log])
+  expect result.exit_code == 1
+  for shown in [log, result.stdout] { expect readme.contains("\n\n{as_code_block(shown)}\n") }
+}
+
 // Logs with no customers
 
 test "a log with no customers is refused" with scenarios {
