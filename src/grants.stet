@@ -21,11 +21,13 @@ pub data Grant {
 // The terms of a grant that's given afresh each month.
 pub data Allowance { name: Text, units: Units, features: List<Text>, rollover_cap: Units }
 
-pub fn Grant.covers(self, feature: Str) -> Bool { covers(@features, feature) }
+pub fn Grant.covers(self, feature: Str) -> Bool {
+  claim result == (@features.size == 0 or any listed in @features { listed == feature })
+
+  covers(@features, feature)
+}
 
 // Whether a grant that's limited to these features pays for this one.
 pub fn covers(features: [Text], feature: Str) -> Bool {
-  claim result == (features.size == 0 or any listed in features { listed == feature })
-
   features.is_empty() or features.any(listed => listed == feature)
 }

@@ -38,7 +38,11 @@ pub fn HeldGrant.for_statement(self) -> Grant {
 // A name alone isn't enough, since rollover has its allowance's.
 pub fn HeldGrant.is_named(self, name: Str, kind: Kind) -> Bool { @kind == kind and @name == name }
 
-pub fn HeldGrant.covers(self, feature: Str) -> Bool { grants.covers(@features, feature) }
+pub fn HeldGrant.covers(self, feature: Str) -> Bool {
+  claim result == (@features.size == 0 or any listed in @features { listed == feature })
+
+  grants.covers(@features, feature)
+}
 
 pub fn Subscription.grant_on(self, day: Date) -> HeldGrant {
   HeldGrant {
